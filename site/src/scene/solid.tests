@@ -1,0 +1,26 @@
+const north = Ray { from: vec(0, 0, 0), toward: vec(0, 0, 1) }
+
+test "a ray meets the near side of each solid" {
+  expect ball(vec(0, 0, 5), 2).distance_along(north).is_near(3, 1e-9)
+  expect oval(vec(0, 0, 5), vec(1, 2, 3)).distance_along(north).is_near(2, 1e-9)
+  expect block(vec(0, 0, 5), vec(1, 2, 0.5)).distance_along(north).is_near(4.5, 1e-9)
+
+  // Halfway up, the cone's radius is 1.
+  expect tube(vec(0, -1, 5), vec(0, 1, 5), 2, taper: 0).distance_along(north).is_near(4, 1e-9)
+}
+
+test "a ray misses what's beside it or behind it" {
+  expect ball(vec(2.1, 0, 5), 2).distance_along(north) == far
+  expect ball(vec(0, 0, -5), 2).distance_along(north) == far
+  expect block(vec(1.1, 0, 5), vec(1, 1, 1)).distance_along(north) == far
+  expect tube(vec(0, 0.1, 5), vec(0, 2, 5), 1).distance_along(north) == far
+}
+
+test "a tube is hollow" {
+  expect tube(vec(0, -1, 0), vec(0, 1, 0), 2).distance_along(north).is_near(2, 1e-9)
+}
+
+test "a cone's side faces outward and up" {
+  cone = tube(vec(0, 0, 0), vec(0, 2, 0), 2, taper: 0)
+  expect (cone.normal(cone.own(vec(1, 1, 0))) - unit(vec(1, 1, 0))).length() < 1e-9
+}
