@@ -1,5 +1,5 @@
 // The three solids that everything in the orchard is built of, and where a ray meets each.
-import ./space { Bounds, Ray, Vec, unit, up, vec }
+import ./space { Bounds, Pose, Ray, Vec, unit, up, vec }
 
 // In its own coordinates, each form reaches from -1 to 1 every way. A tube runs along y, is open at
 // both ends, and narrows to `taper` at the top.
@@ -127,4 +127,26 @@ pub fn Solid.normal(self, own: Vec) -> Vec {
   }
 
   unit(@across * n.x + @along * n.y + @out * n.z)
+}
+
+pub fn Solid.moved(self, pose: Pose) -> Solid {
+  Solid {
+    form: @form,
+    center: pose.point(@center),
+    across: pose.direction(@across) / pose.scale,
+    along: pose.direction(@along) / pose.scale,
+    out: pose.direction(@out) / pose.scale,
+  }
+}
+
+// The same solid, with left and right swapped.
+pub fn Solid.mirrored(self) -> Solid {
+  flip = vec(-1, 1, 1)
+  Solid {
+    form: @form,
+    center: @center.times(flip),
+    across: @across.times(flip),
+    along: @along.times(flip),
+    out: @out.times(flip),
+  }
 }

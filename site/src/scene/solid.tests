@@ -24,3 +24,13 @@ test "a cone's side faces outward and up" {
   cone = tube(vec(0, 0, 0), vec(0, 2, 0), 2, taper: 0)
   expect (cone.normal(cone.own(vec(1, 1, 0))) - unit(vec(1, 1, 0))).length() < 1e-9
 }
+
+test "a solid can be mirrored, turned, scaled and moved" {
+  // Facing east, a model's left is to the north.
+  pose = Pose { at: vec(0, 0, 1), facing: vec(1, 0, 0), scale: 2 }
+  expect oval(vec(3, 0, 0), vec(1, 9, 9))
+    .mirrored()
+    .moved(pose)
+    .distance_along(north)
+    .is_near(5, 1e-9)
+}

@@ -22,6 +22,17 @@ pub data Ray { from: Vec, toward: Vec }
 
 pub fn Ray.at(self, distance: F64) -> Vec { @from + @toward * distance }
 
+// Where a model stands. Its own z points along `facing`, and its own y as near to up as it can.
+pub data Pose { at: Vec, facing: Vec = vec(0, 0, 1), scale: F64 = 1.0 }
+
+pub fn Pose.direction(self, own: Vec) -> Vec {
+  forward = unit(@facing)
+  right = up.cross(forward).normalize() else vec(1, 0, 0)
+  right * own.x + forward.cross(right) * own.y + forward * own.z
+}
+
+pub fn Pose.point(self, own: Vec) -> Vec { @at + @direction(own) * @scale }
+
 // A box whose sides face the compass points.
 pub data Bounds { low: Vec, high: Vec }
 

@@ -1,0 +1,22 @@
+// The one scene. Every picture and every measurement is made from what this builds.
+import ../rules/animal { Animal }
+import ../scene/scene { Glimpse, Scene }
+import ../scene/space { Ray, heading }
+import ./country { add_country }
+import ./grass { sow_grass }
+import ./layout { eye_of }
+import ./model { Model }
+import ./trees { plant_trees }
+
+pub fn grow() -> Scene {
+  var orchard = Model()
+  add_country(edit orchard)
+  plant_trees(edit orchard)
+  sow_grass(edit orchard)
+  orchard.into_scene()
+}
+
+// What lies at this bearing and elevation from where an animal is.
+pub fn look(scene: Scene, from: Animal, bearing: F64, elevation: F64) -> Glimpse {
+  scene.glimpse(Ray { from: eye_of(from), toward: heading(bearing, elevation) }, from)
+}
