@@ -1,0 +1,79 @@
+// Has workers make the pictures that the page asks for, and keeps the latest of them.
+import browser
+import worker
+import ../rules/animal { Animal }
+import ../scene/picture { Frame }
+import ./camera { Tile }
+import ./studio
+
+const most_workers = 4
+
+// At 64 KB a tile, this is about 80 MB.
+const most_prints = 1200
+
+pub type Shot = tile(Animal, Tile)
+
+var prints = Map<Shot, OffscreenCanvas>()
+var wanted = List<Shot>()
+var in_hand = Set<Shot>()
+
+// This goes up with each new print, which tells a canvas to draw again.
+pub var prints_made = 0
+pub var has_failed = false
+
+live next_shot = @wanted.first_where(shot => not @prints.has(shot) and not @in_hand.has(shot))
+pub live is_busy = @wanted.any(shot => not @prints.has(shot))
+
+pub fn print_of(shot: Shot) -> OffscreenCanvas? { @prints.get(shot) }
+
+// These take the place of the shots that were wanted before. The first is the most urgent.
+pub fn want(take shots: List<Shot>) { @wanted = shots }
+
+task hire_workers {
+  // One core is left for the page itself.
+  for _ in 0..(navigator.hardware_concurrency - 1.0).to_int_clamped(1, most_workers) { work() }
+}
+
+action work() {
+  overlap if running
+
+  var kept = await worker.keep(() => studio.open()) else {
+    @has_failed = true
+    return
+  }
+
+  loop {
+    await until @next_shot is not none
+    shot = @next_shot else continue
+    @in_hand.add(shot)
+    (from, eyes, frame) = setup(shot)
+    bytes = await kept.run(it => studio.shoot(it, from, eyes, frame))
+    _ = @in_hand.swap_remove(shot)
+    keep(shot, printed(bytes, frame))
+  }
+}
+
+// Whose place the picture is taken from, through whose eyes, and of what.
+fn setup(shot: Shot) -> (Animal, Animal, Frame) {
+  match shot {
+    :tile(animal, tile) => (animal, animal, tile.frame())
+  }
+}
+
+fn printed(bytes: [u8], frame: Frame) -> OffscreenCanvas {
+  print = OffscreenCanvas(frame.width, frame.height)
+  pen = print.get_context("2d") else panic("a new canvas has a 2D context")
+  pen.put_image_data(ImageData(Uint8ClampedArray(bytes), frame.width, frame.height), 0, 0)
+  print
+}
+
+fn keep(shot: Shot, print: OffscreenCanvas) {
+  if @prints.size >= most_prints {
+    oldest = Set.of(@prints.keys()[..most_prints / 4])
+    needed = Set.of(@wanted)
+    @prints.retain((it, _) => needed.has(it) or not oldest.has(it))
+  }
+
+  @prints[shot] = print
+  @prints_made += 1
+}

@@ -1,0 +1,44 @@
+// Paints an animal's surroundings on a canvas, from whichever tiles are ready.
+import browser
+import ../rules/animal { Animal }
+import ./camera { Camera }
+import ./darkroom { Shot }
+
+const night = "#0d130f"
+
+pub fn shots_for(animal: Animal, camera: Camera, level: Int) -> List<Shot> {
+  camera.tiles(level).map(placed => Shot.tile(animal, placed.tile))
+}
+
+pub fn paint(canvas: HTMLCanvasElement, animal: Animal, camera: Camera) {
+  density = min(window.device_pixel_ratio, 2.0)
+  (width, height) = (whole(camera.width * density), whole(camera.height * density))
+  if canvas.width != width { canvas.width = width }
+  if canvas.height != height { canvas.height = height }
+  pen = canvas.get_context("2d") else return
+  pen.fill_style = night
+  pen.fill_rect(0, 0, width, height)
+
+  for level in levels_to_draw(animal, camera) {
+    for placed in camera.tiles(level) {
+      print = darkroom.print_of(:tile(animal, placed.tile)) else continue
+
+      // Edges on whole pixels leave no seams.
+      (left, top) = (whole(placed.left * density), whole(placed.top * density))
+      (right, bottom) = (whole(placed.right * density), whole(placed.bottom * density))
+      pen.draw_image(print, left, top, right - left, bottom - top)
+    }
+  }
+}
+
+// Until all of the right level's tiles have come, other levels fill the gaps from underneath.
+fn levels_to_draw(animal: Animal, camera: Camera) -> List<Int> {
+  level = camera.level()
+  if shots_for(animal, camera, level).all(shot => darkroom.print_of(shot) is not none) {
+    return [level]
+  }
+
+  List.filled_by(level, coarser => coarser) + [level + 1, level]
+}
+
+fn whole(x: F64) -> Int { x.round().to_int_clamped() }
