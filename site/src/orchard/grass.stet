@@ -10,13 +10,14 @@ import ./model { Model, between }
 const blade_count = 30_000
 
 pub fn sow_grass(edit orchard: Model) {
+  moss = below(eye_of(:snail)) + vec(0.12, 0, 0)
   var dice = random.new(3)
   for _ in 0..blade_count {
     distance = dice.float().pow(1.25) * 8.0 + dice.float() * 0.5
     root = vec(0, 0, -0.9) + heading(between(edit dice, 0, 360)) * distance
 
     // The snail lives on a patch of moss, where the grass would hide everything from it.
-    if (root - below(eye_of(:snail))).length() < between(edit dice, 0.25, 0.45) { continue }
+    if (root - moss).length() < between(edit dice, 0.38, 0.55) { continue }
     add_blade(edit orchard, edit dice, root, 0.0032 + distance * 0.0014)
   }
 }

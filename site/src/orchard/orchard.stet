@@ -2,7 +2,11 @@
 import ../rules/animal { Animal }
 import ../scene/scene { Glimpse, Scene }
 import ../scene/space { Ray, heading }
+import ./animals { add_animals }
+import ./farm { add_farm }
 import ./country { add_country }
+import ./flowers { plant_flowers }
+import ./nooks { add_nooks }
 import ./grass { sow_grass }
 import ./layout { eye_of }
 import ./model { Model }
@@ -13,6 +17,10 @@ pub fn grow() -> Scene {
   add_country(edit orchard)
   plant_trees(edit orchard)
   sow_grass(edit orchard)
+  add_animals(edit orchard)
+  add_farm(edit orchard)
+  plant_flowers(edit orchard)
+  add_nooks(edit orchard)
   orchard.into_scene()
 }
 

@@ -1,6 +1,18 @@
+import ../scene/space
+
 test "the pigeon has blue sky above it and green grass below" {
   scene = grow()
   (sky, grass) = (look(scene, :pigeon, 0, 35).light, look(scene, :pigeon, 0, -40).light)
   expect sky.blue > sky.green > sky.red
   expect grass.green > grass.red > grass.blue
+}
+
+test "each animal sees from where its body is" {
+  scene = grow()
+  for animal in Animal.all {
+    var body = space.nowhere
+    for solid in scene.solids_of(:animal(animal)) { body = body.joined(solid.bounds()) }
+
+    expect eye_of(animal).min(body.high).max(body.low) == eye_of(animal)
+  }
 }

@@ -7,7 +7,7 @@ import ../scene/space { Pose, Vec, heading, unit, up, vec }
 import ./model { Model, any_direction, between }
 
 pub const bark = matte(0x7a6248, :mottled(color(0x5a4836), 7))
-pub const apple_skin = glossy(0xd42a24, :fade(color(0xc21f2a)))
+pub const apple_skin = glossy(0xf04430, :fade(color(0xe4302c)))
 
 pub fn plant_trees(edit orchard: Model) {
   var dice = random.new(1)
@@ -63,9 +63,9 @@ fn add_foliage(edit tree: Model, edit dice: Rng, middle: Vec, leaf_length: F64) 
     tree.add(paint, blade(stalk, tip, leaf_length * 0.29, facing: facing))
   }
 
-  for _ in 0..9 {
+  for _ in 0..11 {
     outward = unit(any_direction(edit dice) - up * 0.25)
-    tree.add(apple_skin, ball(middle + outward.times(size) * 1.04, 0.055))
+    tree.add(apple_skin, ball(middle + outward.times(size) * 0.92, 0.055))
   }
 }
 

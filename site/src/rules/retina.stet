@@ -22,12 +22,12 @@ const pigeon_retina = Retina {
   dimmest: 0.1,
 }
 
-// A screen has no ultraviolet, so magenta stands in for it.
+// A screen has no ultraviolet, so purple stands in for it.
 const bee_retina = Retina {
   receptors: [
-    Receptor { catches: Light { ultraviolet: 1.0 }, shown_as: Rgb { r: 0.9, g: -0.1, b: 0.6 } },
-    Receptor { catches: Light { blue: 1.0 }, shown_as: Rgb { r: -0.1, g: 0.2, b: 0.4 } },
-    Receptor { catches: Light { green: 1.0 }, shown_as: Rgb { r: 0.2, g: 0.9 } },
+    Receptor { catches: Light { ultraviolet: 1.0 }, shown_as: Rgb { r: 0.64, g: -0.08, b: 0.58 } },
+    Receptor { catches: Light { blue: 1.0 }, shown_as: Rgb { g: 0.26, b: 0.36 } },
+    Receptor { catches: Light { green: 1.0 }, shown_as: Rgb { r: 0.36, g: 0.82, b: 0.06 } },
   ],
   dimmest: 0.1,
 }

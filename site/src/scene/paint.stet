@@ -41,11 +41,14 @@ pub fn Paint.color_at(self, own: Vec) -> Light {
       blotch = noise((own.x + own.z * 0.7) * scale, (own.y - own.z * 0.6) * scale)
       @color.mix(other, ease(0.3, 0.7, blotch))
     }
-    :mark(other, up_to) => if own.y < up_to { other } else { @color }
+    :mark(other, up_to) => if is_marked(own, up_to) { other } else { @color }
   }
 }
 
 // A mark is a thing to see by itself, apart from the rest of the surface that it's on.
 pub fn Paint.is_beside_mark(self, own: Vec) -> Bool {
-  @pattern is :mark(_, up_to) and own.y >= up_to
+  @pattern is :mark(_, up_to) and not is_marked(own, up_to)
 }
+
+// A mark has a rounded top.
+fn is_marked(own: Vec, up_to: F64) -> Bool { own.y + 0.6 * own.x * own.x < up_to }

@@ -74,7 +74,7 @@ fn Scene.lit(self, ray: Ray, distance: F64, normal: Vec, paint: Paint) -> Light 
     }
   }
 
-  (light * @daylight_at(point)).mix(sky.haze, ease(0, 1, distance / (distance + 110.0)))
+  (light * @daylight_at(point)).mix(sky.haze, ease(0.1, 1, distance / (distance + 110.0)))
 }
 
 fn Scene.is_sunny(self, point: Vec) -> Bool {

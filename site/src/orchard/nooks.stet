@@ -1,0 +1,105 @@
+// The small places that only one animal is near enough to see into.
+import ../scene/light { color }
+import ../scene/paint { glossy, matte, thin }
+import ../scene/solid { ball, blade, block, oval, tube }
+import ../scene/space { Pose, heading, up, vec }
+import ./creatures
+import ./layout { below, eye_of }
+import ./model { Model }
+import ./trees { apple_skin, bark, leaf_paint }
+
+pub fn add_nooks(edit orchard: Model) {
+  orchard.place(flowerpot(), before_snail(98, 0.24))
+  orchard.place(toadstool(), before_snail(162, 0.24))
+  orchard.place(toadstool(), Pose { ..before_snail(140, 0.4), scale: 0.55 })
+  orchard.place(nest(), before_snail(25, 0.23))
+  add_bough(edit orchard)
+  soaring = Pose { at: eye_of(:pigeon) + heading(-4, 17) * 62.0, facing: heading(215, 50) }
+  orchard.place(creatures.buzzard(), soaring, target: :find(:buzzard))
+}
+
+// A pose on the ground at this bearing and distance from the snail, which faces back at it.
+fn before_snail(bearing: F64, distance: F64) -> Pose {
+  Pose { at: below(eye_of(:snail)) + heading(bearing) * distance, facing: -heading(bearing) }
+}
+
+// It lies on its side, with a toad at the back of it.
+fn flowerpot() -> Model {
+  (clay, soot) = (matte(0xc87048, :mottled(color(0xb8603c), 4)), matte(0x302420))
+  (mouth, base) = (vec(0, 0.135, 0), vec(0, 0.11, -0.28))
+  var pot = Model()
+  pot.add(clay, tube(mouth, base, 0.13, taper: 0.75))
+  pot.add(clay, tube(mouth, mouth.mix(base, 0.16), 0.14))
+  pot.add(clay, tube(mouth + vec(0, 0, 0.004), mouth, 0.125, taper: 1.12))
+  pot.add(soot, tube(mouth.mix(base, 0.1), base, 0.124, taper: 0.76))
+  pot.add(soot, oval(base, vec(0.098, 0.098, 0.004)))
+  pot.place(creatures.toad(), Pose { at: vec(0, 0.045, -0.15), scale: 1.7 }, target: :find(:toad))
+  pot.darken(oval(vec(0, 0.12, -0.15), vec(0.135, 0.135, 0.16)), 0.035)
+  pot
+}
+
+fn toadstool() -> Model {
+  (cream, top) = (matte(0xf4ecd8), up * 0.28)
+  var toadstool = Model()
+  toadstool.add(cream, tube(vec(0, 0, 0), top, 0.022, taper: 0.65))
+  toadstool.add(glossy(0xe03020), oval(top, vec(0.1, 0.042, 0.1)))
+  for i in 1..22 {
+    outward = heading(F64(i) * 137.5, 90.0 - F64(i).sqrt() * 16.0)
+    toadstool.add(cream, ball(top + outward.times(vec(0.1, 0.042, 0.1)) * 0.92, 0.008))
+  }
+
+  for i in 0..44 {
+    outward = heading(F64(i) * 360.0 / 44.0)
+    gill = oval(top + outward * 0.05 - up * 0.03, vec(0.0012, 0.019, 0.042), facing: outward)
+    toadstool.add(cream, gill, target: :find(:gills))
+  }
+
+  toadstool
+}
+
+// A clutch of snail's eggs, under a broken slate.
+fn nest() -> Model {
+  var nest = Model()
+  nest.add_pair(
+    matte(0x606878),
+    block(vec(0.062, 0.08, -0.07), vec(0.105, 0.004, 0.075), axis: vec(1.3, 1, 0)),
+  )
+  nest.add(matte(0x302420), oval(vec(0, 0, -0.13), vec(0.12, 0.13, 0.02)))
+  nest.add(matte(0x302420), oval(vec(0, 0, -0.06), vec(0.12, 0.012, 0.09)))
+  for i in 0..26 {
+    spread = F64(i).sqrt()
+    at = vec(0, 0.055 - spread * 0.0075, -0.06) + heading(F64(i) * 137.5) * (spread * 0.0085)
+    nest.add(glossy(0xfcf8ec), ball(at, 0.0105), target: :find(:eggs))
+  }
+
+  nest.darken(oval(vec(0, 0.02, -0.065), vec(0.11, 0.1, 0.09)), 0.04)
+  nest
+}
+
+// A bough reaches from the nearest tree to just in front of the pigeon.
+fn add_bough(edit orchard: Model) {
+  (root, tip) = (vec(0.5, 2.2, -5.0), eye_of(:pigeon) + heading(46, -2) * 0.72)
+  orchard.add(bark, tube(root, tip, 0.022, taper: 0.2))
+  for i in 0..18 {
+    stalk = tip.mix(root, F64(i) * 0.04)
+    outward = heading(F64(i) * 137.5, 10.0 + F64(i % 3) * 18.0)
+    orchard.add(
+      leaf_paint(F64(i % 4) / 3.0),
+      blade(stalk, stalk + outward * 0.11, 0.03, facing: heading(230, 55)),
+    )
+    if i % 6 == 2 { orchard.add(apple_skin, ball(stalk - up * 0.05, 0.045)) }
+  }
+
+  leaf = Pose { at: tip, facing: heading(-35, -12) }
+  var sprig = Model()
+  sprig.add(
+    thin(color(0x78ac48)),
+    blade(vec(0, 0, 0), vec(0, 0, 0.13), 0.036, facing: vec(-1, 0.8, 0)),
+  )
+  sprig.place(
+    creatures.ladybird(),
+    Pose { at: vec(-0.003, 0.003, 0.085), scale: 1.2 },
+    target: :find(:ladybird),
+  )
+  orchard.place(sprig, leaf)
+}
