@@ -83,7 +83,7 @@ fn bee() -> Model {
     matte(0x241a10, :stripes(gold, 2.6)),
     spindle(vec(0, -0.009, -0.036), vec(0, 0.001, 0), 0.0115),
   )
-  bee.add(matte(0x241a10, :mark(gold, -0.2)), spindle(vec(0, 0, 0.015), vec(0, 0, -0.005), 0.0095))
+  bee.add(matte(0x241a10, :stripes(gold, -1)), spindle(vec(0, 0, 0.015), vec(0, 0, -0.005), 0.0095))
   bee.add(black, ball(vec(0, -0.001, 0.018), 0.0065))
   bee.add_pair(bright_eye, oval(vec(0.0045, 0, 0.02), vec(0.003, 0.0045, 0.003)))
   bee.add_pair(black, tube(vec(0.002, 0.003, 0.022), vec(0.006, 0.011, 0.031), 0.0005))
@@ -112,7 +112,8 @@ fn snail() -> Model {
     (turn, size) = (F64(step) * 0.17, (F64(step) * -0.022).exp())
     around = vec(0, -turn.cos(), -turn.sin()) * (0.022 * size)
     shell = Paint {
-      color: color(0xc0582c).mix(color(0x903420), F64(step % 2) / 3.0),
+      color: color(0xf06434).mix(color(0xc04428), F64(step % 2) / 3.0),
+      openness: 1.3,
       is_glossy: true,
     }
 

@@ -19,7 +19,6 @@ pub fn owl() -> Model {
   )
   owl.add_pair(bright_eye, ball(vec(0.042, 0.378, 0.094), 0.019))
   owl.add(matte(0x907050), spindle(vec(0, 0.31, 0.105), vec(0, 0.36, 0.1), 0.009))
-  owl.add(buff, tube(vec(-0.6, 0, 0), vec(0.6, 0, 0), 0.02))
   owl
 }
 

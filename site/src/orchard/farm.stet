@@ -1,6 +1,6 @@
 // What people have built or left lying about, and the creatures that shelter there.
 import ../scene/light { color }
-import ../scene/paint { glossy, matte }
+import ../scene/paint { Paint, glossy, matte }
 import ../scene/solid { ball, block, oval, tube }
 import ../scene/space { Pose, heading, up, vec }
 import ./creatures
@@ -13,7 +13,7 @@ pub fn add_farm(edit orchard: Model) {
   orchard.place(barn(), Pose { at: vec(1.6, 0, 7.6), facing: heading(200) })
   orchard.place(woodpile(), Pose { at: vec(2.3, 0, 1.2), facing: heading(236) })
   orchard.place(hive(), Pose { at: vec(-2.1, 0, 3.4), facing: heading(165) })
-  orchard.place(windfalls(), Pose { at: vec(-2.35, 0, -0.75) }, target: :find(:windfalls))
+  orchard.place(windfalls(), Pose { at: vec(-2.8, 0, -0.3) }, target: :find(:windfalls))
   orchard.place(
     toy_ball(),
     Pose { at: vec(0.35, 0.1, 1.9), facing: heading(300, 30) },
@@ -44,6 +44,7 @@ fn barn() -> Model {
   barn.add(matte(0x181414), block(vec(0, 3.1, -0.9), vec(0.7, 0.55, 0.02)))
   barn.add_pair(matte(0x181414), block(vec(0.7, 3.0, -0.5), vec(0.02, 0.6, 0.44)))
   barn.add(matte(0x181414), block(vec(0, 3.6, -0.5), vec(0.7, 0.02, 0.44)))
+  barn.add(bark, tube(vec(-0.7, 2.54, -0.45), vec(0.7, 2.54, -0.45), 0.04))
   add_trim(edit barn)
   barn.place(creatures.owl(), Pose { at: vec(0.05, 2.55, -0.45), scale: 1.45 }, target: :find(:owl))
   barn.darken(oval(vec(0, 2.95, -0.9), vec(1.3, 1.2, 0.87)), 0.05)
@@ -87,7 +88,7 @@ fn woodpile() -> Model {
     Pose { at: vec(0, 0, -0.24), facing: heading(48), scale: 1.15 },
     target: :find(:hedgehog),
   )
-  pile.darken(oval(vec(0, 0.1, -0.45), vec(0.6, 0.55, 0.55)), 0.05)
+  pile.darken(oval(vec(0, 0.1, -0.45), vec(0.6, 0.55, 0.55)), 0.09)
   pile
 }
 
@@ -111,10 +112,12 @@ fn hive() -> Model {
 }
 
 fn windfalls() -> Model {
+  // Out in the open, these get more of the sky's light than the ones among the leaves.
+  skin = Paint { ..apple_skin, openness: 1.65, is_glossy: false }
   var apples = Model()
-  for i in 0..7 {
+  for i in 0..6 {
     at = heading(F64(i) * 137.5) * (F64(i).sqrt() * 0.125) + up * 0.052
-    apples.add(apple_skin, oval(at, vec(0.058, 0.054, 0.058)))
+    apples.add(skin, oval(at, vec(0.058, 0.054, 0.058)))
     apples.add(bark, tube(at, at + heading(F64(i) * 80.0, 60) * 0.075, 0.003))
   }
 

@@ -1,7 +1,7 @@
 // The small places that only one animal is near enough to see into.
 import ../scene/light { color }
 import ../scene/paint { glossy, matte, thin }
-import ../scene/solid { ball, blade, block, oval, tube }
+import ../scene/solid { ball, blade, oval, tube }
 import ../scene/space { Pose, heading, up, vec }
 import ./creatures
 import ./layout { below, eye_of }
@@ -34,51 +34,52 @@ fn flowerpot() -> Model {
   pot.add(soot, tube(mouth.mix(base, 0.1), base, 0.124, taper: 0.76))
   pot.add(soot, oval(base, vec(0.098, 0.098, 0.004)))
   pot.place(creatures.toad(), Pose { at: vec(0, 0.045, -0.15), scale: 1.7 }, target: :find(:toad))
-  pot.darken(oval(vec(0, 0.12, -0.15), vec(0.135, 0.135, 0.16)), 0.035)
+  pot.darken(oval(vec(0, 0.12, -0.15), vec(0.135, 0.135, 0.16)), 0.05)
   pot
 }
 
 fn toadstool() -> Model {
-  (cream, top) = (matte(0xf4ecd8), up * 0.28)
+  (cream, top) = (matte(0xf4ecd8), up * 0.31)
   var toadstool = Model()
   toadstool.add(cream, tube(vec(0, 0, 0), top, 0.022, taper: 0.65))
-  toadstool.add(glossy(0xe03020), oval(top, vec(0.1, 0.042, 0.1)))
+  toadstool.add(glossy(0xe03020), oval(top + up * 0.008, vec(0.099, 0.03, 0.099)))
+  toadstool.add(matte(0xe03020), tube(top - up * 0.04, top + up * 0.006, 0.108, taper: 0.917))
   for i in 1..22 {
     outward = heading(F64(i) * 137.5, 90.0 - F64(i).sqrt() * 16.0)
-    toadstool.add(cream, ball(top + outward.times(vec(0.1, 0.042, 0.1)) * 0.92, 0.008))
+    toadstool.add(cream, ball(top + outward.times(vec(0.1, 0.037, 0.1)) * 0.92, 0.008))
   }
 
   for i in 0..44 {
     outward = heading(F64(i) * 360.0 / 44.0)
-    gill = oval(top + outward * 0.05 - up * 0.03, vec(0.0012, 0.019, 0.042), facing: outward)
+    gill = oval(top + outward * 0.05 - up * 0.026, vec(0.0014, 0.014, 0.05), facing: outward)
     toadstool.add(cream, gill, target: :find(:gills))
   }
 
   toadstool
 }
 
-// A clutch of snail's eggs, under a broken slate.
+// A clutch of snail's eggs, in a hollow log that has half sunk into the moss.
 fn nest() -> Model {
+  (mouth, back, rot) = (vec(0, 0.03, 0.01), vec(0, 0.03, -0.2), matte(0x302420))
   var nest = Model()
-  nest.add_pair(
-    matte(0x606878),
-    block(vec(0.062, 0.08, -0.07), vec(0.105, 0.004, 0.075), axis: vec(1.3, 1, 0)),
-  )
-  nest.add(matte(0x302420), oval(vec(0, 0, -0.13), vec(0.12, 0.13, 0.02)))
-  nest.add(matte(0x302420), oval(vec(0, 0, -0.06), vec(0.12, 0.012, 0.09)))
+  nest.add(bark, tube(mouth, back, 0.112))
+  nest.add(bark, oval(back, vec(0.112, 0.112, 0.01)))
+  nest.add(matte(0xc8a070), tube(mouth + vec(0, 0, 0.004), mouth, 0.097, taper: 1.155))
+  nest.add(rot, tube(mouth, back, 0.098))
+  nest.add(rot, oval(vec(0, 0, -0.08), vec(0.1, 0.012, 0.1)))
   for i in 0..26 {
     spread = F64(i).sqrt()
     at = vec(0, 0.055 - spread * 0.0075, -0.06) + heading(F64(i) * 137.5) * (spread * 0.0085)
     nest.add(glossy(0xfcf8ec), ball(at, 0.0105), target: :find(:eggs))
   }
 
-  nest.darken(oval(vec(0, 0.02, -0.065), vec(0.11, 0.1, 0.09)), 0.04)
+  nest.darken(oval(vec(0, 0.03, -0.085), vec(0.108, 0.108, 0.12)), 0.016)
   nest
 }
 
 // A bough reaches from the nearest tree to just in front of the pigeon.
 fn add_bough(edit orchard: Model) {
-  (root, tip) = (vec(0.5, 2.2, -5.0), eye_of(:pigeon) + heading(46, -2) * 0.72)
+  (root, tip) = (vec(0.5, 2.2, -5.0), eye_of(:pigeon) + heading(44, 1) * 0.72)
   orchard.add(bark, tube(root, tip, 0.022, taper: 0.2))
   for i in 0..18 {
     stalk = tip.mix(root, F64(i) * 0.04)

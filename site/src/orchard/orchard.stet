@@ -1,5 +1,6 @@
 // The one scene. Every picture and every measurement is made from what this builds.
 import ../rules/animal { Animal }
+import ../rules/target { Target }
 import ../scene/scene { Glimpse, Scene }
 import ../scene/space { Ray, heading }
 import ./animals { add_animals }
@@ -25,6 +26,16 @@ pub fn grow() -> Scene {
 }
 
 // What lies at this bearing and elevation from where an animal is.
-pub fn look(scene: Scene, from: Animal, bearing: F64, elevation: F64) -> Glimpse {
-  scene.glimpse(Ray { from: eye_of(from), toward: heading(bearing, elevation) }, from)
+pub fn look(
+  scene: Scene,
+  from: Animal,
+  bearing: F64,
+  elevation: F64,
+  without: Target? = none,
+) -> Glimpse {
+  scene.glimpse(
+    Ray { from: eye_of(from), toward: heading(bearing, elevation) },
+    from,
+    without: without,
+  )
 }

@@ -1,4 +1,7 @@
+import ../rules/survey
+import ../rules/target { targets }
 import ../scene/space
+import ./measure { measure }
 
 test "the pigeon has blue sky above it and green grass below" {
   scene = grow()
@@ -14,5 +17,16 @@ test "each animal sees from where its body is" {
     for solid in scene.solids_of(:animal(animal)) { body = body.joined(solid.bounds()) }
 
     expect eye_of(animal).min(body.high).max(body.low) == eye_of(animal)
+  }
+}
+
+// If this fails after a change to the scene or an eye, run scripts/survey.stet.
+test "the survey that the rules go by is what the scene measures" {
+  set_time_limit(120s)
+  scene = grow()
+  for viewer in Animal.all {
+    for target in targets {
+      expect survey.sighting(viewer, target) == measure(scene, viewer, target)
+    }
   }
 }

@@ -29,7 +29,7 @@ const bee_retina = Retina {
     Receptor { catches: Light { blue: 1.0 }, shown_as: Rgb { g: 0.26, b: 0.36 } },
     Receptor { catches: Light { green: 1.0 }, shown_as: Rgb { r: 0.36, g: 0.82, b: 0.06 } },
   ],
-  dimmest: 0.1,
+  dimmest: 0.06,
 }
 
 // One receptor catches both red and green, so it can't tell them apart.

@@ -37,5 +37,5 @@ test "a red and a green that the pigeon can't confuse are the same to the dog" {
 }
 
 test "the snail sees best in the dark, and then the dog" {
-  expect Animal.all.map(animal => of(animal).contrast(darkness, even(0.01))) == [4, 4, 12, 35]
+  expect Animal.all.map(animal => of(animal).contrast(darkness, even(0.01))) == [4, 5, 12, 35]
 }

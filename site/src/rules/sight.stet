@@ -1,32 +1,38 @@
 // The rule for making something out: it has to be looked at, large enough and distinct enough.
-import ./angle { Bearing, full_turn }
+import ./angle { Bearing, full_turn, turn_between }
 import ./animal { Animal }
 import ./gaze { Elevation, Gaze }
 
 // A thing has to be this many of the eye's cells across.
 pub const least_cells = 4
 
-// It has to differ from what's around it by this many percent.
+// It has to differ from its background by this many percent.
 pub const least_contrast = 12
 
 // And the view can be at most this many times as wide as it is.
 const widest_view = 50
 
-// What one animal's eyes get from one thing, as measured in the scene. `size` is the width of a
-// disc as large as the part that shows, and `contrast` is in percent.
+// How one thing looks from one place, as measured in the scene.
 pub data Sighting {
+  // The box around the part of it that shows.
   bearing: Bearing,
   elevation: Elevation,
-  size: Int where 0 <= it <= full_turn,
-  contrast: Int,
+  half_width: Extent,
+  half_height: Extent,
+  size: Extent,         // The width of a disc that's as large as that part.
+  contrasts: [Int; 4],  // How much it differs from what it hides, to each animal's eyes.
 }
+
+pub fn Sighting.contrast_for(self, animal: Animal) -> Int { @contrasts[Int(animal)] }
+
+pub type Extent = Int where 0 <= it <= full_turn
 
 pub type Verdict = too_small | too_faint | needs_zoom | clear
 
 // What these eyes make of it at their best, with as much zoom as it takes.
 pub fn Sighting.verdict_at_best(self, animal: Animal) -> Verdict {
   if @size < least_cells * animal.grain { return :too_small }
-  if @contrast < least_contrast { return :too_faint }
+  if @contrast_for(animal) < least_contrast { return :too_faint }
   :clear
 }
 
@@ -37,14 +43,16 @@ pub fn Sighting.verdict(self, animal: Animal, gaze: Gaze) -> Verdict {
 
 // The middle of the view has to be on the thing, give or take a fingertip.
 pub fn Sighting.is_aimed_at(self, gaze: Gaze) -> Bool {
-  gaze.offset_to(@bearing, @elevation) <= @size * 3 / 4 + gaze.span / 40
+  slack = gaze.span / 50
+  turn_between(gaze.bearing, @bearing).abs() <= @half_width + slack
+    and (gaze.elevation - @elevation).abs() <= @half_height + slack
 }
 
 pub fn Sighting.is_made_out(self, animal: Animal, gaze: Gaze) -> Bool {
   // Whatever the zoom, nothing is made out that the eye's cells are too coarse for, that fades into
   // its background, or that's a mere speck on the screen.
   claim if result {
-    @size >= 4 * animal.grain and @contrast >= 12 and @size * 50 >= gaze.span
+    @size >= 4 * animal.grain and @contrast_for(animal) >= 12 and @size * 50 >= gaze.span
   }
 
   @is_aimed_at(gaze) and @verdict(animal, gaze) == :clear

@@ -1,5 +1,12 @@
 fn thing(size: Int, contrast: Int) -> Sighting {
-  Sighting { bearing: 1000, elevation: 0, size, contrast }
+  Sighting {
+    bearing: 1000,
+    elevation: 0,
+    half_width: size / 2,
+    half_height: size,
+    size,
+    contrasts: [contrast; 4],
+  }
 }
 
 fn facing(bearing: Int, span: Int) -> Gaze { Gaze { bearing, elevation: 0, span } }
@@ -22,8 +29,10 @@ test "zooming in helps with a speck, but not with what the eyes can't resolve" {
 }
 
 test "a thing has to be near the middle of the view, even across north" {
-  // Its own 3° and the fingertip's 1° make 4°.
-  expect thing(4000, 50).is_made_out(:dog, facing(357_000, 40_000))
-  expect not thing(4000, 50).is_made_out(:dog, facing(356_999, 40_000))
-  expect not thing(4000, 50).is_made_out(:dog, facing(181_000, 240_000))
+  // Its own 2° and the fingertip's 1° make 3° across, and it's 2° more upward.
+  expect thing(4000, 50).is_made_out(:dog, facing(358_000, 50_000))
+  expect not thing(4000, 50).is_made_out(:dog, facing(357_999, 50_000))
+  expect thing(4000, 50).is_made_out(:dog, Gaze { ..facing(1000, 50_000), elevation: 5000 })
+  expect not thing(4000, 50).is_made_out(:dog, Gaze { ..facing(1000, 50_000), elevation: 5001 })
+  expect not thing(4000, 50).is_made_out(:dog, facing(181_000, 200_000))
 }

@@ -32,25 +32,33 @@ pub fn Scene.solids_of(self, target: Target) -> List<Solid> {
   @shapes.filter(shape => shape.target == target).map(shape => shape.solid)
 }
 
-// The ray starts inside the head of `host`, whose own body is left out.
-pub fn Scene.glimpse(self, ray: Ray, host: Animal) -> Glimpse {
+// The ray starts inside the head of `host`, whose own body is left out. `without` shows what would
+// be there if a target were not.
+pub fn Scene.glimpse(self, ray: Ray, host: Animal, without: Target? = none) -> Glimpse {
   to_ground = if ray.toward.y < -1e-6 { -ray.from.y / ray.toward.y } else { far }
-  hit = @thicket.hit(ray, to_ground, false, id => @shapes[id].target != Target.animal(host)) else {
+  hit = @thicket.hit(ray, to_ground, false, id => {
+    @shapes[id].target != Target.animal(host) and @shapes[id].stays(without)
+  }) else {
     if to_ground == far { return Glimpse { light: sky.light_from(ray.toward) } }
-    return Glimpse { light: @lit(ray, to_ground, up, turf_at(ray.at(to_ground))) }
+    return Glimpse { light: @lit(ray, to_ground, up, turf_at(ray.at(to_ground)), without) }
   }
 
   shape = @shapes[hit.id]
   own = shape.solid.own(ray.at(hit.distance))
   outward = shape.solid.normal(own)
   normal = if outward.dot(ray.toward) > 0.0 { -outward } else { outward }
+  surface = if shape.is_of(without) { shape.paint.color } else { shape.paint.color_at(own) }
   Glimpse {
-    light: @lit(ray, hit.distance, normal, Paint {
-      ..shape.paint,
-      color: shape.paint.color_at(own),
-    }),
+    light: @lit(ray, hit.distance, normal, Paint { ..shape.paint, color: surface }, without),
     target: if shape.paint.is_beside_mark(own) { none } else { shape.target },
   }
+}
+
+fn Shape.is_of(self, target: Target?) -> Bool { target is not none and @target == target }
+
+// Taking a mark away leaves the surface that it was on.
+fn Shape.stays(self, without: Target?) -> Bool {
+  not @is_of(without) or @paint.pattern is :mark(_, _)
 }
 
 fn turf_at(point: Vec) -> Paint {
@@ -61,13 +69,13 @@ fn turf_at(point: Vec) -> Paint {
   Paint { color: dark_turf.mix(pale_turf, patches) * tufts }
 }
 
-fn Scene.lit(self, ray: Ray, distance: F64, normal: Vec, paint: Paint) -> Light {
+fn Scene.lit(self, ray: Ray, distance: F64, normal: Vec, paint: Paint, without: Target?) -> Light {
   point = ray.at(distance)
   facing = normal.dot(sky.sun)
   slant = if paint.is_thin { 0.4 + 0.45 * facing.abs() } else { facing }
 
   var light = (sky.skylight_on(normal) * paint.openness).times(paint.color)
-  if slant > 0.0 and @is_sunny(point + normal * 0.0004.copysign(facing)) {
+  if slant > 0.0 and @is_sunny(point + normal * 0.0004.copysign(facing), without) {
     light += (sky.sunlight * slant).times(paint.color)
     if paint.is_glossy {
       light += sky.sunlight * (max(normal.dot(unit(sky.sun - ray.toward)), 0.0).powi(70) * 0.5)
@@ -77,8 +85,9 @@ fn Scene.lit(self, ray: Ray, distance: F64, normal: Vec, paint: Paint) -> Light 
   (light * @daylight_at(point)).mix(sky.haze, ease(0.1, 1, distance / (distance + 110.0)))
 }
 
-fn Scene.is_sunny(self, point: Vec) -> Bool {
-  @thicket.hit(Ray { from: point, toward: sky.sun }, 20.0, true, _ => true) is none
+fn Scene.is_sunny(self, point: Vec, without: Target?) -> Bool {
+  @thicket.hit(Ray { from: point, toward: sky.sun }, 20.0, true, id => @shapes[id].stays(without))
+    is none
 }
 
 fn Scene.daylight_at(self, point: Vec) -> F64 {
