@@ -1,0 +1,68 @@
+// What the visitor has discovered.
+import json { Json }
+import ./animal { Animal }
+import ./target { Find, Target }
+import ./visit { Visit, can_make_out, stepping_stone }
+
+pub data Entry { find: Find, finder: Animal }
+pub Entry is Json
+
+// A saved album that breaks these claims isn't loaded.
+pub type Album { pub readonly entries: List<Entry> = [] }
+  claim every entry in @entries { can_make_out(entry.finder, :find(entry.find)) }
+  // allow(slow-guard): a repeat comes within thirteen entries, and ends the search.
+  claim every later in 0..@entries.size {
+    every earlier in 0..later { @entries[earlier].find != @entries[later].find }
+  }
+
+pub Album is Json
+
+pub fn Album.new() -> Album { Album {} }
+
+pub fn Album.has(self, find: Find) -> Bool { @entries.any(entry => entry.find == find) }
+
+pub fn Album.entry_for(self, find: Find) -> Entry? {
+  @entries.first_where(entry => entry.find == find)
+}
+
+pub fn Album.is_full(self) -> Bool { Find.all.all(find => @has(find)) }
+
+// Returns whether it's a new discovery.
+pub fn Album.discover(edit self, visit: Visit, find: Find) -> Bool {
+  claim result == (visit.makes_out(:find(find)) and not (old self).has(find))
+  claim if result {
+    @entries == old @entries + [Entry { find, finder: visit.animal }]
+  }
+
+  claim if not result { identical(self, old self) }
+
+  if not visit.makes_out(:find(find)) or @has(find) { return false }
+  @entries.push(Entry { find, finder: visit.animal })
+  true
+}
+
+pub fn finds_for(animal: Animal) -> List<Find> {
+  Find.all.filter(find => can_make_out(animal, :find(find)))
+}
+
+// What to look for next: something new for these eyes, or else an animal on the way to something.
+pub fn Album.hint(self, animal: Animal) -> Target? {
+  if @next_find(animal) is some(find) { return Target.find(find) }
+  goals = Animal.all.filter(other => @next_find(other) is not none)
+  goal = try goals.min_by(other => not can_make_out(animal, :animal(other)))
+  Target.animal(stepping_stone(animal, goal))
+}
+
+fn Album.next_find(self, animal: Animal) -> Find? {
+  finds_for(animal).first_where(find => not @has(find))
+}
+
+pub proof fn the_album_can_be_filled(find: Find) {
+  claim any animal: Animal { can_make_out(animal, :find(find)) }
+}
+
+pub proof fn each_animal_reveals_what_the_others_miss(animal: Animal) {
+  claim any find: Find {
+    every other: Animal { can_make_out(other, :find(find)) == (other == animal) }
+  }
+}

@@ -1,0 +1,108 @@
+// Whose eyes the visitor has, where she's looking, and where she can jump to.
+import ./angle { degree }
+import ./animal { Animal }
+import ./gaze { Gaze }
+import ./sight { Sighting, Verdict }
+import ./survey
+import ./target { Target, targets }
+
+// Other files can't write `animal`, so `jump` is the only way into another one.
+pub type Visit { pub readonly animal: Animal, pub readonly gaze: Gaze }
+  claim @gaze.suits(@animal)
+
+// What's in the middle of the view, and what the visitor's eyes make of it.
+pub data Focus { target: Target, sighting: Sighting, verdict: Verdict }
+
+// Where an animal is looking when the visitor arrives.
+pub table first_gaze(animal: Animal) -> Gaze {
+  :pigeon => Gaze { bearing: 8 * degree, elevation: -9 * degree, span: 100 * degree }
+  :bee    => Gaze { bearing: 33 * degree, elevation: 3 * degree, span: 170 * degree }
+  :dog    => Gaze { bearing: 80 * degree, elevation: -4 * degree, span: 115 * degree }
+  :snail  => Gaze { bearing: 56 * degree, elevation: 3 * degree, span: 140 * degree }
+}
+
+pub fn Visit.new() -> Visit { Visit { animal: :pigeon, gaze: first_gaze(:pigeon) } }
+
+// Whether this animal's eyes are good enough for the target, given the right turn and zoom.
+pub fn can_make_out(animal: Animal, target: Target) -> Bool {
+  survey.sighting(animal, target) is some(it) and it.verdict_at_best(animal) == :clear
+}
+
+// Whether the visitor makes the target out, just as she's looking now.
+pub fn Visit.makes_out(self, target: Target) -> Bool {
+  claim if result { can_make_out(@animal, target) }
+
+  survey.sighting(@animal, target) is some(it) and it.is_made_out(@animal, @gaze)
+}
+
+// Turns and zooms, as far as this animal can.
+pub fn Visit.look(edit self, bearing: Int, elevation: Int, span: Int) {
+  claim @animal == old @animal
+
+  @gaze = gaze.nearest(@animal, bearing, elevation, span)
+}
+
+// Turns and zooms to the target, unless it's hidden.
+pub fn Visit.face(edit self, target: Target) {
+  claim @animal == old @animal
+  claim @makes_out(target) == can_make_out(@animal, target)
+
+  if survey.sighting(@animal, target) is some(it) { @gaze = it.framed_for(@animal) }
+}
+
+pub fn Visit.jump(edit self, to: Animal) -> Bool {
+  claim result == (old self).makes_out(:animal(to))
+  claim if result { @animal == to } else { identical(self, old self) }
+
+  // She never lands in an animal that was hidden from her, or that was only a blur.
+  claim if @animal != old @animal {
+    survey.sighting(old @animal, :animal(@animal)) is some(it)
+      and it.size >= 4 * (old @animal).grain
+      and it.contrast_for(old @animal) >= 12
+  }
+
+  if not @makes_out(:animal(to)) { return false }
+  self = Visit { animal: to, gaze: first_gaze(to) }
+  true
+}
+
+// Where several things overlap, one that the eyes are good enough for comes before one that they
+// aren't, and then the nearest to the middle wins.
+pub fn Visit.focus(self) -> Focus? {
+  targets
+    .filter_map(target => @focus_on(target))
+    .min_by(
+      it => (
+        not can_make_out(@animal, it.target),
+        @gaze.offset_to(it.sighting.bearing, it.sighting.elevation),
+      )
+    )
+}
+
+fn Visit.focus_on(self, target: Target) -> Focus? {
+  sighting = try survey.sighting(@animal, target)
+  if not sighting.is_aimed_at(@gaze) { return none }
+  Focus { target, sighting, verdict: sighting.verdict(@animal, @gaze) }
+}
+
+// The visit after turning to an animal, and trying to jump into it.
+pub fn Visit.after_jump(self, to: Animal) -> Visit {
+  claim result.animal == if can_make_out(@animal, :animal(to)) { to } else { @animal }
+
+  var visit = self
+  visit.face(:animal(to))
+  _ = visit.jump(to)
+  visit
+}
+
+// An animal to go by, for when `to` can't be made out from `from`. It's `to` itself otherwise.
+pub fn stepping_stone(from: Animal, to: Animal) -> Animal {
+  if from == to or can_make_out(from, :animal(to)) { return to }
+  Animal.all.first_where(via => can_make_out(from, :animal(via)) and can_make_out(via, :animal(to)))
+    else to
+}
+
+// Wherever the visitor is, and however she's looking, two jumps are enough to reach any animal.
+pub proof fn every_animal_can_be_reached(visit: Visit, goal: Animal) {
+  claim visit.after_jump(stepping_stone(visit.animal, goal)).after_jump(goal).animal == goal
+}
