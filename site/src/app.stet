@@ -1,8 +1,9 @@
 import site
+import ./page/keys
 import ./page/stage { Stage }
 
 const config = site.Config { base: "./", wasm: ["site/src/page/studio"] }
 
 view Page() {
-  <main><Stage/></main>
+  <main class="app dark" on.keydown={keys.press(event)}><Stage/></main>
 }

@@ -46,6 +46,30 @@ pub fn Camera.y_of(self, elevation: F64) -> F64 {
   @height / 2.0 - (elevation - @elevation) / @degrees_per_pixel()
 }
 
+// The camera that has this direction at (x, y) on the screen.
+pub fn Camera.holding(self, bearing: F64, elevation: F64, x: F64, y: F64) -> Camera {
+  Camera {
+    ..self,
+    bearing: @bearing + bearing - @bearing_at(x),
+    elevation: @elevation + elevation - @elevation_at(y),
+  }
+}
+
+// The camera that's `share` of the way to `goal`, by the shorter way around. It's `goal` itself
+// once the rest of the way is too little to see.
+pub fn Camera.toward(self, goal: Camera, share: F64) -> Camera {
+  (turn, rise) = (shortest_turn(goal.bearing - @bearing), goal.elevation - @elevation)
+  if turn.abs() + rise.abs() + (goal.span - @span).abs() < goal.degrees_per_pixel() { return goal }
+  Camera {
+    ..goal,
+    bearing: @bearing + turn * share,
+    elevation: @elevation + rise * share,
+    span: @span * (goal.span / @span).pow(share),
+  }
+}
+
+pub fn shortest_turn(degrees: F64) -> F64 { (degrees + 180.0).floor_mod(360.0) - 180.0 }
+
 fn tile_degrees(level: Int) -> F64 { 90.0 / F64(1 << level) }
 
 // The coarsest level that's fine enough for the screen.

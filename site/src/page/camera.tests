@@ -42,3 +42,12 @@ test "each point of the screen is under a tile that shows its direction" (
     1e-6,
   )
 }
+
+test "the camera glides the short way across north, and gets there" {
+  goal = Camera { bearing: 10, elevation: 0, span: 25, width: 800, height: 600 }
+  var camera = Camera { ..goal, bearing: 350, span: 100 }.toward(goal, 0.5)
+  expect camera == Camera { ..goal, bearing: 360, span: 50 }
+  for _ in 0..20 { camera = camera.toward(goal, 0.5) }
+
+  expect camera == goal
+}

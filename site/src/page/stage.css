@@ -1,2 +1,72 @@
-.stage { position: relative; height: 100dvh; overflow: hidden; }
-canvas { position: absolute; inset: 0; width: 100%; height: 100%; }
+.stage {
+  position: relative;
+  overflow: hidden;
+  border-radius: 14px;
+  background: var(--night);
+  user-select: none;
+}
+
+canvas {
+  position: absolute;
+  inset: 0;
+  width: 100%;
+  height: 100%;
+  border-radius: inherit;
+  outline-offset: -2px;
+  cursor: grab;
+  touch-action: none;
+}
+
+canvas.is-held { cursor: grabbing; }
+
+.reticle {
+  position: absolute;
+  inset: calc(50% - 9px) auto auto calc(50% - 9px);
+  width: 18px;
+  height: 18px;
+  border: 1.5px solid rgb(255 255 255 / 0.9);
+  border-radius: 50%;
+  box-shadow: 0 0 0 1px rgb(0 0 0 / 0.35), inset 0 0 0 1px rgb(0 0 0 / 0.35);
+  pointer-events: none;
+}
+
+#direction {
+  position: absolute;
+  inset: 12px auto auto 12px;
+  margin: 0;
+  padding: 4px 10px;
+  border-radius: 20px;
+  background: var(--glass);
+  font-size: 0.75rem;
+  font-variant-numeric: tabular-nums;
+  pointer-events: none;
+}
+
+.zoom {
+  position: absolute;
+  inset: 12px 12px auto auto;
+  display: grid;
+  justify-items: center;
+  border-radius: 22px;
+  background: var(--glass);
+  font-size: 0.75rem;
+  font-variant-numeric: tabular-nums;
+}
+
+.zoom button {
+  width: 44px;
+  height: 44px;
+  padding: 0;
+  border: 0;
+  border-radius: 50%;
+  background: none;
+  box-shadow: none;
+}
+
+.waiting {
+  position: absolute;
+  inset: 56% 0 auto;
+  color: var(--muted-foreground);
+  font: italic 1.2rem var(--font-heading);
+  text-align: center;
+}

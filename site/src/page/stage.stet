@@ -1,39 +1,140 @@
-// The main picture.
+// The main picture, and the gestures that turn and zoom it.
 import browser
+import icons { Icon }
+import extra/gestures { Motion }
+import ../rules/angle { degree, in_degrees }
 import ../rules/gaze { Gaze }
 import ./camera { Camera }
 import ./darkroom
 import ./panorama
+import ./visitor
+
+// A glide covers about two thirds of what's left in this many milliseconds.
+const glide_time = 110.0
 
 var size = (0.0, 0.0)
+var pointers = gestures.Pointers.new()
+var taps = gestures.Taps.new()
 
-live camera = Camera(Gaze { bearing: 10_000, elevation: -6000, span: 110_000 }, @size.0, @size.1)
+// `shown` follows `goal`, a little behind.
+live goal = Camera(visitor.visit.gaze, @size.0, @size.1)
+var shown = Camera(visitor.visit.gaze, 0, 0)
+
+live animal = visitor.visit.animal
 
 task order_tiles {
-  restart on @camera
+  restart on @animal, @goal
 
   darkroom.want(
-    panorama.shots_for(:pigeon, @camera, 0) + panorama.shots_for(:pigeon, @camera, @camera.level())
+    panorama.shots_for(@animal, @goal, 0) + panorama.shots_for(@animal, @goal, @goal.level())
   )
+}
+
+task glide {
+  run while @shown != @goal
+
+  var last_frame = await Window.next_frame()
+  loop {
+    now = await Window.next_frame()
+    is_calm = Window.matches_media("(prefers-reduced-motion: reduce)")
+    @shown = if is_calm {
+      @goal
+    } else {
+      @shown.toward(@goal, 1.0 - ((last_frame - now) / glide_time).exp())
+    }
+
+    last_frame = now
+  }
 }
 
 fn keep_painted(canvas: HTMLCanvasElement) {
   ResizeObserver(_ => @size = (F64(canvas.client_width), F64(canvas.client_height))).observe(canvas)
   loop {
     _ = await Window.next_frame()
-    panorama.paint(canvas, :pigeon, @camera)
-    painted = (@camera, darkroom.prints_made)
-    await until (@camera, darkroom.prints_made) != painted
+    panorama.paint(canvas, @animal, @shown)
+    painted = (@animal, @shown, darkroom.prints_made)
+    await until (@animal, @shown, darkroom.prints_made) != painted
   }
 }
 
+// What was under the gesture stays under it.
+fn follow(motion: Motion, from: Camera) {
+  span = (from.span / motion.scale).clamp(in_degrees(@animal.closest), in_degrees(@animal.field))
+  (bearing, elevation) =
+    (from.bearing_at(motion.x - motion.dx), from.elevation_at(motion.y - motion.dy))
+  visitor.look_through(Camera { ..from, span }.holding(bearing, elevation, motion.x, motion.y))
+}
+
+fn drag(event: PointerEvent) {
+  motion = @pointers.move(event) else return
+  follow(motion, @shown)
+  @shown = @goal
+}
+
+fn tap(event: PointerEvent) {
+  // The first tap has already turned to the spot.
+  if @taps.is_double(event) {
+    visitor.zoom_in()
+    return
+  }
+
+  visitor.look_through(Camera {
+    ..@goal,
+    bearing: @shown.bearing_at(event.x),
+    elevation: @shown.elevation_at(event.y),
+  })
+}
+
+fn direction(gaze: Gaze) -> Text {
+  bearing = (gaze.bearing + degree / 2) / degree % 360
+  point = ["N", "NE", "E", "SE", "S", "SW", "W", "NW"][(bearing + 22) / 45 % 8]
+  tilt = (gaze.elevation.abs() + degree / 2) / degree
+  "{point} {bearing}°, {tilt}° {if gaze.elevation < 0 { "down" } else { "up" }}"
+}
+
 pub view Stage() {
+  live gaze = visitor.visit.gaze
+
   <section class="stage" aria-busy={darkroom.is_busy}>
     <canvas
       id="view"
       role="img"
-      aria-label="The orchard"
+      tabindex="0"
+      aria-label="The orchard, as the {@animal.name} sees it"
+      class.is-held={@pointers.count() > 0}
       on.mount={await keep_painted(element)}
+      on.pointerdown={if event.button == 0 { @pointers.press(event) }}
+      on.pointermove={drag(event)}
+      on.pointerup={if @pointers.lift(event) { tap(event) }}
+      on.pointercancel={@pointers.cancel(event)}
+      on.wheel={
+        event.prevent_default()
+        follow(gestures.wheel(event, always_zooms: true), @goal)
+      }
     ></canvas>
+    <p id="direction">{direction(@gaze)}</p>
+    <div class="reticle"></div>
+    <div class="zoom">
+      <button
+        aria-label="Zoom in"
+        disabled={@gaze.span == @animal.closest}
+        on.click={visitor.zoom_in()}
+      >
+        <Icon name={icons.plus}/>
+      </button>
+      <span id="span" title="How wide the view is">"{in_degrees(@gaze.span).to_fixed(0)}°"</span>
+      <button
+        aria-label="Zoom out"
+        disabled={@gaze.span == @animal.field}
+        on.click={visitor.zoom_out()}
+      >
+        <Icon name={icons.minus}/>
+      </button>
+    </div>
+    if darkroom.has_failed and darkroom.prints_made == 0 {
+      <p class="waiting" role="alert">"The orchard couldn't be loaded. Try reloading the page."</p>
+    } else if darkroom.prints_made == 0 {
+      <p class="waiting">"Opening your eyes…"</p>
+    }
   </section>
 }

@@ -1,0 +1,37 @@
+// Steps that the page tests share.
+import test_tabs { BrowserTab, TestColor, css, open_blank_tab, wait }
+
+// The window is small, since every pixel of it has to be traced.
+pub fn open_orchard() -> BrowserTab {
+  tab = open_blank_tab()
+  tab.resize(380, 480)
+  tab.visit("/")
+  wait(100ms)
+  tab
+}
+
+pub fn text_of(tab: BrowserTab, selector: Str) -> Text { tab.texts(css(selector)).join("|") }
+
+// The point of the picture that's so many degrees right of the middle and above it.
+pub fn point(tab: BrowserTab, right: F64, up: F64) -> (F64, F64) {
+  box = tab.bounding_box(css("#view"))
+  span = text_of(tab, "#span").replace("°", "").to_float() else panic("the span is a number")
+  pixels_per_degree = max(box.width, box.height) / span
+  (box.width / 2.0 + right * pixels_per_degree, box.height / 2.0 - up * pixels_per_degree)
+}
+
+pub fn move_to(tab: BrowserTab, right: F64, up: F64) {
+  (x, y) = point(tab, right, up)
+  tab.point_at(css("#view"), x, y)
+}
+
+pub fn click_at(tab: BrowserTab, right: F64, up: F64) {
+  move_to(tab, right, up)
+  tab.pointer_down()
+  tab.pointer_up()
+}
+
+pub fn color_at(tab: BrowserTab, right: F64, up: F64) -> TestColor {
+  (x, y) = point(tab, right, up)
+  tab.color_at(css("#view"), x, y)
+}
