@@ -12,6 +12,9 @@
   --gold: #f0c24b;
 }
 
+/* Toasts stay clear of the caption, which is at the bottom. */
+.toasts { --toasts-inset: 76px auto auto 50%; translate: -50%; }
+
 body {
   margin: 0;
   background: var(--night);
@@ -19,8 +22,9 @@ body {
 
 .app {
   display: grid;
-  grid-template: "stage" minmax(0, 1fr) / minmax(0, 1fr);
+  grid-template: "bar" auto "stage" minmax(0, 1fr) / minmax(0, 1fr);
   gap: 10px 18px;
   height: 100dvh;
+  background: var(--night);
   padding: 10px 18px 14px;
 }

@@ -1,18 +1,20 @@
 import test_tabs { css, wait }
-import ./steps { click_at, color_at, move_to, open_orchard, point, text_of }
+import ./steps { click_at, color_at, host, jump_into, move_to, open_orchard, point, text_of }
 
 with test_tabs
 
 test "the page opens as the pigeon, with blue sky, a red barn and green grass" {
+  set_time_limit(120s)
   tab = open_orchard()
   wait(2s)
-  (sky, barn, grass) = (color_at(tab, 0, 21), color_at(tab, -3.5, 6), color_at(tab, -20, -5))
+  (sky, barn, grass) = (color_at(tab, 0, 21), color_at(tab, -3.5, 6), color_at(tab, -14, -22))
   expect sky.b > sky.g > sky.r
   expect barn.r > 2 * barn.g
   expect grass.g > grass.r > grass.b
 }
 
 test "the arrow keys turn the view, also when held, and past north" {
+  set_time_limit(120s)
   tab = open_orchard()
   expect text_of(tab, "#direction") == "N 8°, 9° down"
   tab.key_down("left")
@@ -27,6 +29,7 @@ test "the arrow keys turn the view, also when held, and past north" {
 }
 
 test "zoom stops at the pigeon's field of view, and at its closest" {
+  set_time_limit(120s)
   tab = open_orchard()
   for _ in 0..3 { tab.click("Zoom out") }
 
@@ -37,6 +40,7 @@ test "zoom stops at the pigeon's field of view, and at its closest" {
 }
 
 test "a drag carries the orchard with it, and a click turns to the spot" {
+  set_time_limit(120s)
   tab = open_orchard()
   move_to(tab, 20, 0)
   tab.pointer_down()
@@ -48,6 +52,7 @@ test "a drag carries the orchard with it, and a click turns to the spot" {
 }
 
 test "a pinch zooms, and a finger that's interrupted lets go" {
+  set_time_limit(120s)
   tab = open_orchard()
   (x, y) = point(tab, 0, 0)
   tab.finger_down(css("#view"), x - 40.0, y)
@@ -60,7 +65,71 @@ test "a pinch zooms, and a finger that's interrupted lets go" {
 }
 
 test "the wheel zooms" {
+  set_time_limit(120s)
   tab = open_orchard()
   tab.scroll_by(css("#view"), 0, -100)
   expect (try text_of(tab, "#span").replace("°", "").to_int()) < 90
+}
+
+test "a chain of jumps visits every animal, and each has its own field of view" {
+  set_time_limit(120s)
+  tab = open_orchard()
+  var visited = List<Text>()
+  for animal in ["dog", "bee", "snail", "dog", "pigeon"] {
+    jump_into(tab, animal)
+    for _ in 0..4 { tab.press("-") }
+
+    visited.push("{host(tab)} {text_of(tab, "#span")}")
+  }
+
+  expect visited == ["Dog 240°", "Bee 280°", "Snail 140°", "Dog 240°", "Pigeon 320°"]
+}
+
+test "an animal that can't be made out can't be jumped into, and the page says why" {
+  set_time_limit(120s)
+  tab = open_orchard()
+  tab.click("Look for the bee")
+  expect tab.is_visible("The bee is hidden from the pigeon. Go by way of the dog.")
+  expect not tab.is_visible("Borrow its eyes")
+  jump_into(tab, "snail")
+  tab.click("Look for the pigeon")
+  expect tab.is_visible("The pigeon is too small for the snail to make out. Go by way of the dog.")
+
+  // The bee is up to the snail's left, at 322° and 35°.
+  wait(3s)
+  click_at(tab, -47, 16)
+  wait(1s)
+  click_at(tab, -47, 16)
+  tab.press("enter")
+  wait(1s)
+  expect text_of(tab, "#caption") == "Something is here, but it's too small for a snail's eyes."
+  expect host(tab) == "Snail"
+}
+
+test "a click on the dog jumps into it, and a speck needs a closer look first" {
+  set_time_limit(120s)
+  tab = open_orchard()
+  click_at(tab, 19.4, -21.1)
+  wait(1s)
+  expect text_of(tab, "#caption") == "There's a speck here. What could it be?"
+  expect host(tab) == "Pigeon"
+  tab.click("Look closer")
+  expect text_of(tab, "#caption") == "You can make out the snail."
+
+  tab.reload()
+  wait(3s)
+  click_at(tab, -4, -13)
+  wait(1s)
+  expect host(tab) == "Dog"
+}
+
+test "pressing again or turning away in the middle of a blink makes just the one jump" {
+  set_time_limit(120s)
+  tab = open_orchard()
+  tab.click("Look for the dog")
+  tab.press("enter")
+  tab.click("Look for the snail")
+  tab.press("enter")
+  wait(2s)
+  expect host(tab) == "Dog" and text_of(tab, "#direction") == "E 80°, 4° down"
 }

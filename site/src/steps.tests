@@ -5,8 +5,9 @@ import test_tabs { BrowserTab, TestColor, css, open_blank_tab, wait }
 pub fn open_orchard() -> BrowserTab {
   tab = open_blank_tab()
   tab.resize(380, 480)
+  tab.set_frame_rate(10)
   tab.visit("/")
-  wait(100ms)
+  wait(3s)
   tab
 }
 
@@ -34,4 +35,12 @@ pub fn click_at(tab: BrowserTab, right: F64, up: F64) {
 pub fn color_at(tab: BrowserTab, right: F64, up: F64) -> TestColor {
   (x, y) = point(tab, right, up)
   tab.color_at(css("#view"), x, y)
+}
+
+pub fn host(tab: BrowserTab) -> Text { text_of(tab, "nav [aria-current]") }
+
+pub fn jump_into(tab: BrowserTab, animal: Str) {
+  tab.click("Look for the {animal}")
+  tab.click("Borrow its eyes")
+  wait(500ms)
 }

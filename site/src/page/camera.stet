@@ -7,7 +7,7 @@ pub const tile_pixels = 128
 const deepest_level = 8
 
 // A tile's pixels may be drawn this much larger before the next level is called for.
-const most_stretch = 1.4
+const most_stretch = 1.5
 
 // The angles are in degrees, and the size is in the screen's pixels.
 pub data Camera { bearing: F64, elevation: F64, span: F64, width: F64, height: F64 }

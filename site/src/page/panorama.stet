@@ -1,13 +1,17 @@
 // Paints an animal's surroundings on a canvas, from whichever tiles are ready.
 import browser
 import ../rules/animal { Animal }
-import ./camera { Camera }
+import ./camera { Camera, Tile }
 import ./darkroom { Shot }
 
 const night = "#0d130f"
 
 pub fn shots_for(animal: Animal, camera: Camera, level: Int) -> List<Shot> {
   camera.tiles(level).map(placed => Shot.tile(animal, placed.tile))
+}
+
+pub fn coarse_shots(animal: Animal) -> List<Shot> {
+  List.filled_by(8, i => Shot.tile(animal, Tile { level: 0, column: i % 4, row: i / 4 }))
 }
 
 pub fn paint(canvas: HTMLCanvasElement, animal: Animal, camera: Camera) {

@@ -1,4 +1,5 @@
 .stage {
+  grid-area: stage;
   position: relative;
   overflow: hidden;
   border-radius: 14px;
@@ -12,6 +13,7 @@ canvas {
   width: 100%;
   height: 100%;
   border-radius: inherit;
+  outline-color: rgb(255 255 255 / 0.35);
   outline-offset: -2px;
   cursor: grab;
   touch-action: none;
@@ -69,4 +71,37 @@ canvas.is-held { cursor: grabbing; }
   color: var(--muted-foreground);
   font: italic 1.2rem var(--font-heading);
   text-align: center;
+}
+
+.brackets {
+  position: absolute;
+  border: 3px solid white;
+  border-radius: 10px;
+  mask:
+    linear-gradient(to right, #000 14px, transparent 14px calc(100% - 14px), #000 0),
+    linear-gradient(#000 14px, transparent 14px calc(100% - 14px), #000 0);
+  mask-composite: intersect;
+  translate: -50% -50%;
+  pointer-events: none;
+}
+
+.stage:has(.brackets) .reticle { opacity: 0; }
+
+/* The lids are the shadow around an oval, which is larger than the picture while they're open. */
+.eyelids {
+  position: absolute;
+  inset: -32% -26%;
+  border-radius: 50%;
+  box-shadow: 0 0 0 100vmax var(--night), inset 0 0 60px 24px var(--night);
+  transition: inset 700ms ease-out;
+  pointer-events: none;
+}
+
+.eyelids.is-shut {
+  inset: 50% -26%;
+  transition: inset 400ms ease-in;
+}
+
+@media (prefers-reduced-motion: reduce) {
+  .eyelids, .eyelids.is-shut { transition: none; }
 }

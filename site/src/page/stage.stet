@@ -3,15 +3,20 @@ import browser
 import icons { Icon }
 import extra/gestures { Motion }
 import ../rules/angle { degree, in_degrees }
+import ../rules/animal { Animal }
+import ./caption { Caption }
 import ../rules/gaze { Gaze }
-import ./camera { Camera }
+import ../rules/sight { Sighting, Verdict }
+import ./camera { Camera, shortest_turn }
 import ./darkroom
 import ./panorama
 import ./visitor
 
 // A glide covers about two thirds of what's left in this many milliseconds.
-const glide_time = 110.0
+const turning_time = 110.0
+const settling_time = 420.0
 
+var glide_time = turning_time
 var size = (0.0, 0.0)
 var pointers = gestures.Pointers.new()
 var taps = gestures.Taps.new()
@@ -25,9 +30,24 @@ live animal = visitor.visit.animal
 task order_tiles {
   restart on @animal, @goal
 
+  // The picture sharpens in two passes. After that, every animal gets a coarse picture of its whole
+  // surroundings, so that no jump lands in the dark.
+  passes = [max(@goal.level() - 2, 0), @goal.level()]
   darkroom.want(
-    panorama.shots_for(@animal, @goal, 0) + panorama.shots_for(@animal, @goal, @goal.level())
+    passes.flat_map(level => panorama.shots_for(@animal, @goal, level))
+      + panorama.coarse_shots(@animal)
+      + Animal.all.flat_map(panorama.coarse_shots)
   )
+}
+
+// New eyes open on their whole field of view, and then settle.
+task open_eyes {
+  restart on @animal
+
+  @shown = Camera { ..@goal, span: in_degrees(@animal.field) }
+  @glide_time = settling_time
+  await sleep(2s)
+  @glide_time = turning_time
 }
 
 task glide {
@@ -40,7 +60,7 @@ task glide {
     @shown = if is_calm {
       @goal
     } else {
-      @shown.toward(@goal, 1.0 - ((last_frame - now) / glide_time).exp())
+      @shown.toward(@goal, 1.0 - ((last_frame - now) / @glide_time).exp())
     }
 
     last_frame = now
@@ -72,9 +92,9 @@ fn drag(event: PointerEvent) {
 }
 
 fn tap(event: PointerEvent) {
-  // The first tap has already turned to the spot.
+  // The first tap has already turned to the spot, and dealt with anything that's there.
   if @taps.is_double(event) {
-    visitor.zoom_in()
+    if visitor.focus?.verdict != Verdict.clear { visitor.zoom_in() }
     return
   }
 
@@ -83,6 +103,8 @@ fn tap(event: PointerEvent) {
     bearing: @shown.bearing_at(event.x),
     elevation: @shown.elevation_at(event.y),
   })
+
+  if visitor.focus?.verdict == Verdict.clear { visitor.act() }
 }
 
 fn direction(gaze: Gaze) -> Text {
@@ -100,12 +122,14 @@ pub view Stage() {
       id="view"
       role="img"
       tabindex="0"
+      autofocus
       aria-label="The orchard, as the {@animal.name} sees it"
       class.is-held={@pointers.count() > 0}
       on.mount={await keep_painted(element)}
       on.pointerdown={if event.button == 0 { @pointers.press(event) }}
       on.pointermove={drag(event)}
       on.pointerup={if @pointers.lift(event) { tap(event) }}
+      on.keydown.enter.prevent={if not event.repeat { visitor.act() }}
       on.pointercancel={@pointers.cancel(event)}
       on.wheel={
         event.prevent_default()
@@ -114,6 +138,9 @@ pub view Stage() {
     ></canvas>
     <p id="direction">{direction(@gaze)}</p>
     <div class="reticle"></div>
+    if visitor.focus is some(it) and it.verdict == :clear { <Brackets around={it.sighting}/> }
+    <div class="eyelids" class.is-shut={visitor.jump.running}></div>
+    <Caption/>
     <div class="zoom">
       <button
         aria-label="Zoom in"
@@ -137,4 +164,19 @@ pub view Stage() {
       <p class="waiting">"Opening your eyes…"</p>
     }
   </section>
+}
+
+view Brackets(around: Sighting) {
+  live x = @shown.x_of(@shown.bearing + shortest_turn(in_degrees(around.bearing) - @shown.bearing))
+  live y = @shown.y_of(in_degrees(around.elevation))
+
+  fn pixels(half: Int) -> F64 { 2.0 * in_degrees(half) / @shown.degrees_per_pixel() + 24.0 }
+
+  <div
+    class="brackets"
+    style.left="{@x}px"
+    style.top="{@y}px"
+    style.width="{pixels(around.half_width)}px"
+    style.height="{pixels(around.half_height)}px"
+  ></div>
 }

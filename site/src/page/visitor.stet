@@ -1,9 +1,17 @@
 // The visitor's state, and the things that she can do.
+import widgets/toasts
 import ../rules/angle { from_degrees }
-import ../rules/visit { Visit }
+import ../rules/animal { Animal }
+import ../rules/target { Target }
+import ../rules/visit { Visit, can_make_out }
+import ./words
 import ./camera { Camera }
 
+// This is how long the eyelids take to close, in stage.css.
+const blink_time = 450ms
+
 pub var visit = Visit()
+pub live focus = @visit.focus()
 
 pub fn look_through(camera: Camera) {
   @visit.look(
@@ -28,4 +36,40 @@ pub fn zoom_out() { zoom_to(@visit.gaze.span * 3 / 2) }
 
 fn zoom_to(span: Int) {
   @visit.look(@visit.gaze.bearing, @visit.gaze.elevation, span)
+}
+
+// Turns to a target, and leaves the keyboard on the picture, where Enter takes the next step.
+pub fn face(target: Target) {
+  @visit.face(target)
+  Window.focus("view")
+}
+
+pub fn look_for(animal: Animal) {
+  if can_make_out(@visit.animal, :animal(animal)) {
+    face(:animal(animal))
+  } else {
+    toasts.show(words.why_no_jump(@visit.animal, animal))
+  }
+}
+
+// Does whatever the thing in the middle of the view invites.
+pub fn act() {
+  it = @focus else return
+  if jump.running { return }
+  match (it.verdict, it.target) {
+    (:needs_zoom, target) => face(target)
+    (:clear, :animal(animal)) => jump(animal)
+    else => {}
+  }
+}
+
+// The jump is judged at once, and takes effect while the eyes are shut.
+pub action jump(to: Animal) {
+  skip if running
+
+  var after = @visit
+  if not after.jump(to) { return }
+  await sleep(blink_time)
+  @visit = after
+  Window.focus("view")
 }

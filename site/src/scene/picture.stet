@@ -58,7 +58,7 @@ fn expose(
   last_column = whole((frame.left + F64(frame.width) * frame.pixel) / lattice.width) + 2
   first_row = whole((frame.top - F64(frame.height) * frame.pixel) / lattice.height) - 2
   last_row = whole(frame.top / lattice.height) + 2
-  ray_count = whole(3.0 * lattice.width / frame.pixel).clamp(3, 24)
+  ray_count = whole(2.0 * lattice.width / frame.pixel).clamp(2, 24)
 
   var colors = List<Rgb>()
   for row in first_row..=last_row {
@@ -68,7 +68,7 @@ fn expose(
       // Steps of the golden ratio spread any number of rays evenly over the cell.
       var sum = darkness
       for i in 0..ray_count {
-        (across, up) = ((F64(i) + 0.5) / F64(ray_count), (F64(i) * 0.618 + 0.5).floor_mod(1.0))
+        (across, up) = ((F64(i) + 0.5) / F64(ray_count), (F64(i) * 0.618 + 0.2).floor_mod(1.0))
         sum += light_from((left + across) * lattice.width, (F64(row) + up) * lattice.height)
       }
 

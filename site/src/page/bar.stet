@@ -1,0 +1,38 @@
+// The bar along the top, with a button for each animal.
+import icons { Icon }
+import ../rules/animal { Animal }
+import ../rules/visit { can_make_out }
+import ./visitor
+
+pub table icon_of(animal: Animal) -> icons.Drawing {
+  :pigeon => icons.bird
+  :bee    => icons.hexagon
+  :dog    => icons.dog
+  :snail  => icons.snail
+}
+
+pub view Bar() {
+  <header>
+    <h1>"Borrowed " <em>"Eyes"</em></h1>
+    <nav aria-label="Animals">
+      for animal in Animal.all { <AnimalButton animal={animal}/> }
+    </nav>
+  </header>
+}
+
+view AnimalButton(animal: Animal) {
+  live host = visitor.visit.animal
+
+  if animal == @host {
+    <span class="animal" aria-current="true"><Icon name={icon_of(animal)}/>{animal.title}</span>
+  } else {
+    <button
+      class="animal"
+      class.is-out-of-sight={not can_make_out(@host, :animal(animal))}
+      aria-label="Look for the {animal.name}"
+      on.click={visitor.look_for(animal)}
+    >
+      <Icon name={icon_of(animal)}/>{animal.title}
+    </button>
+  }
+}

@@ -1,0 +1,31 @@
+// Says what's in the middle of the view, and offers the next step.
+import ../rules/visit { Focus }
+import ./visitor
+import ./words
+
+pub view Caption() {
+  <div class="caption" class.is-idle={visitor.focus is none}>
+    <p id="caption" role="status">{sentence(visitor.focus)}</p>
+    if offer(visitor.focus) is some(label) {
+      <button class="primary" on.click={visitor.act()}>{label}</button>
+    }
+  </div>
+}
+
+fn sentence(focus: Focus?) -> Text {
+  it = focus else return "Drag to look around. Click whatever catches your eye."
+  if it.verdict != :clear { return words.obstacle(it.verdict, visitor.visit.animal) }
+  match it.target {
+    :animal(animal) => "You can make out the {animal.name}."
+    :find(_) => "You've spotted something."
+  }
+}
+
+fn offer(focus: Focus?) -> Text? {
+  it = try focus
+  match (it.verdict, it.target) {
+    (:needs_zoom, _) => "Look closer"
+    (:clear, :animal(_)) => "Borrow its eyes"
+    else => none
+  }
+}
