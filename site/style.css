@@ -12,8 +12,7 @@
   --gold: #f0c24b;
 }
 
-/* Toasts stay clear of the caption, which is at the bottom. */
-.toasts { --toasts-inset: 76px auto auto 50%; translate: -50%; }
+h1, h2, h3 { font-family: var(--font-heading); }
 
 body {
   margin: 0;
@@ -22,9 +21,23 @@ body {
 
 .app {
   display: grid;
-  grid-template: "bar" auto "stage" minmax(0, 1fr) / minmax(0, 1fr);
-  gap: 10px 18px;
+  grid-template:
+    "bar    bar" auto
+    "stage  notes" minmax(0, 1fr)
+    "ribbon notes" auto
+    / minmax(0, 1fr) 300px;
+  gap: 10px 14px;
   height: 100dvh;
   background: var(--night);
   padding: 10px 18px 14px;
+}
+
+@media (max-width: 860px) {
+  .app {
+    grid-template: "bar" auto "stage" max(64svh, 280px) "ribbon" auto "notes" auto / minmax(0, 1fr);
+    gap: 8px;
+    height: auto;
+    min-height: 100dvh;
+    padding: 8px;
+  }
 }

@@ -1,7 +1,8 @@
 import site
-import widgets/toasts
 import ./page/bar { Bar }
 import ./page/keys
+import ./page/notes { Notes }
+import ./page/ribbon { Ribbon }
 import ./page/stage { Stage }
 
 const config = site.Config { base: "./", wasm: ["site/src/page/studio"] }
@@ -10,6 +11,7 @@ view Page() {
   <main class="app dark" on.keydown={keys.press(event)}>
     <Bar/>
     <Stage/>
-    <toasts.ToastList/>
+    <Ribbon/>
+    <Notes/>
   </main>
 }

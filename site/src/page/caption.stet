@@ -4,9 +4,9 @@ import ./visitor
 import ./words
 
 pub view Caption() {
-  <div class="caption" class.is-idle={visitor.focus is none}>
-    <p id="caption" role="status">{sentence(visitor.focus)}</p>
-    if offer(visitor.focus) is some(label) {
+  <div class="caption" class.is-idle={visitor.focus is none and visitor.refusal is none}>
+    <p id="caption" role="status">{visitor.refusal else sentence(visitor.focus)}</p>
+    if visitor.refusal is none and offer(visitor.focus) is some(label) {
       <button class="primary" on.click={visitor.act()}>{label}</button>
     }
   </div>

@@ -13,21 +13,25 @@ const most_prints = 1200
 
 pub type Shot = tile(Animal, Tile)
 
+// The earlier ones are served first.
+pub type Customer = stage | ribbon | spares
+
 var prints = Map<Shot, OffscreenCanvas>()
-var wanted = List<Shot>()
+var orders = List.filled(Customer.all.size, List<Shot>())
 var in_hand = Set<Shot>()
 
 // This goes up with each new print, which tells a canvas to draw again.
 pub var prints_made = 0
 pub var has_failed = false
 
+live wanted = @orders.flat_map(shots => shots)
 live next_shot = @wanted.first_where(shot => not @prints.has(shot) and not @in_hand.has(shot))
 pub live is_busy = @wanted.any(shot => not @prints.has(shot))
 
 pub fn print_of(shot: Shot) -> OffscreenCanvas? { @prints.get(shot) }
 
-// These take the place of the shots that were wanted before. The first is the most urgent.
-pub fn want(take shots: List<Shot>) { @wanted = shots }
+// These take the place of what this customer wanted before. The first is the most urgent.
+pub fn want(customer: Customer, take shots: List<Shot>) { @orders[Int(customer)] = shots }
 
 task hire_workers {
   // One core is left for the page itself.

@@ -14,7 +14,18 @@ pub fn coarse_shots(animal: Animal) -> List<Shot> {
   List.filled_by(8, i => Shot.tile(animal, Tile { level: 0, column: i % 4, row: i / 4 }))
 }
 
-pub fn paint(canvas: HTMLCanvasElement, animal: Animal, camera: Camera) {
+// Paints again whenever the subject changes or a new tile comes.
+pub fn keep_painted(canvas: HTMLCanvasElement, subject: fn() -> (Animal, Camera)) {
+  loop {
+    _ = await Window.next_frame()
+    (animal, camera) = subject()
+    paint(canvas, animal, camera)
+    prints_made = darkroom.prints_made
+    await until subject() != (animal, camera) or darkroom.prints_made != prints_made
+  }
+}
+
+fn paint(canvas: HTMLCanvasElement, animal: Animal, camera: Camera) {
   density = min(window.device_pixel_ratio, 2.0)
   (width, height) = (whole(camera.width * density), whole(camera.height * density))
   if canvas.width != width { canvas.width = width }

@@ -22,21 +22,22 @@ var pointers = gestures.Pointers.new()
 var taps = gestures.Taps.new()
 
 // `shown` follows `goal`, a little behind.
-live goal = Camera(visitor.visit.gaze, @size.0, @size.1)
-var shown = Camera(visitor.visit.gaze, 0, 0)
+pub live goal = Camera(visitor.visit.gaze, @size.0, @size.1)
+pub var shown = Camera(visitor.visit.gaze, 0, 0)
 
 live animal = visitor.visit.animal
 
 task order_tiles {
   restart on @animal, @goal
 
-  // The picture sharpens in two passes. After that, every animal gets a coarse picture of its whole
-  // surroundings, so that no jump lands in the dark.
+  // The picture sharpens in two passes.
   passes = [max(@goal.level() - 2, 0), @goal.level()]
+  darkroom.want(:stage, passes.flat_map(level => panorama.shots_for(@animal, @goal, level)))
+
+  // Every animal gets a coarse picture of all its surroundings, so that no jump lands in the dark.
   darkroom.want(
-    passes.flat_map(level => panorama.shots_for(@animal, @goal, level))
-      + panorama.coarse_shots(@animal)
-      + Animal.all.flat_map(panorama.coarse_shots)
+    :spares,
+    panorama.coarse_shots(@animal) + Animal.all.flat_map(panorama.coarse_shots),
   )
 }
 
@@ -69,12 +70,7 @@ task glide {
 
 fn keep_painted(canvas: HTMLCanvasElement) {
   ResizeObserver(_ => @size = (F64(canvas.client_width), F64(canvas.client_height))).observe(canvas)
-  loop {
-    _ = await Window.next_frame()
-    panorama.paint(canvas, @animal, @shown)
-    painted = (@animal, @shown, darkroom.prints_made)
-    await until (@animal, @shown, darkroom.prints_made) != painted
-  }
+  await panorama.keep_painted(canvas, () => (@animal, @shown))
 }
 
 // What was under the gesture stays under it.

@@ -1,5 +1,4 @@
 // The visitor's state, and the things that she can do.
-import widgets/toasts
 import ../rules/angle { from_degrees }
 import ../rules/animal { Animal }
 import ../rules/target { Target }
@@ -12,6 +11,15 @@ const blink_time = 450ms
 
 pub var visit = Visit()
 pub live focus = @visit.focus()
+
+// Why the last thing that she asked for was refused. It's shown until she moves.
+pub var refusal: Text? = none
+
+task forget_refusal {
+  restart on @visit
+
+  @refusal = none
+}
 
 pub fn look_through(camera: Camera) {
   @visit.look(
@@ -41,6 +49,7 @@ fn zoom_to(span: Int) {
 // Turns to a target, and leaves the keyboard on the picture, where Enter takes the next step.
 pub fn face(target: Target) {
   @visit.face(target)
+  @refusal = none
   Window.focus("view")
 }
 
@@ -48,7 +57,7 @@ pub fn look_for(animal: Animal) {
   if can_make_out(@visit.animal, :animal(animal)) {
     face(:animal(animal))
   } else {
-    toasts.show(words.why_no_jump(@visit.animal, animal))
+    @refusal = words.why_no_jump(@visit.animal, animal)
   }
 }
 

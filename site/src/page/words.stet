@@ -4,6 +4,13 @@ import ../rules/sight { Verdict }
 import ../rules/visit { stepping_stone }
 import ../rules/survey
 
+pub table introduction(animal: Animal) -> Str {
+  :pigeon => "You see almost all the way around, in rich color and fine detail. But dark places are black to you."
+  :bee    => "Your world is a mosaic. Red is dark, but you see ultraviolet, which is shown here as purple."
+  :dog    => "You see in blues and yellows, so red and green look alike. But you can see into dark places."
+  :snail  => "Everything is a gray blur, and only what's near has a shape. But hardly anywhere is too dark."
+}
+
 // This doesn't name the thing, since the visitor hasn't made it out.
 pub fn obstacle(verdict: Verdict, eyes: Animal) -> Text {
   match verdict {

@@ -1,0 +1,48 @@
+// A strip that runs all the way around, and shows how much of it the animal takes in at once.
+import browser
+import ../rules/angle { in_degrees }
+import ./camera { Camera }
+import ./darkroom
+import ./panorama
+import ./stage
+import ./visitor
+
+var size = (0.0, 0.0)
+
+live animal = visitor.visit.animal
+
+live around = Camera {
+  bearing: stage.shown.bearing,
+  elevation: -3,
+  span: 360,
+  width: @size.0,
+  height: @size.1,
+}
+
+live blind_percent = (360.0 - in_degrees(@animal.field)) / 360.0 * 100.0
+live view_percent = stage.shown.width * stage.shown.degrees_per_pixel() / 360.0 * 100.0
+
+task order_tiles {
+  restart on @animal, @size
+
+  darkroom.want(:ribbon, panorama.shots_for(@animal, @around, @around.level()))
+}
+
+fn keep_painted(canvas: HTMLCanvasElement) {
+  ResizeObserver(_ => @size = (F64(canvas.client_width), F64(canvas.client_height))).observe(canvas)
+  await panorama.keep_painted(canvas, () => (@animal, @around))
+}
+
+pub view Ribbon() {
+  <div class="ribbon" aria-hidden="true">
+    <canvas
+      id="ribbon"
+      role="presentation"
+      on.mount={await keep_painted(element)}
+      on.click={visitor.look_through(Camera { ..stage.goal, bearing: @around.bearing_at(event.x) })}
+    ></canvas>
+    <div class="blind left" style.width="{@blind_percent / 2.0}%">"blind"</div>
+    <div class="blind right" style.width="{@blind_percent / 2.0}%">"blind"</div>
+    <div class="window" style.width="{@view_percent}%"></div>
+  </div>
+}
