@@ -1,4 +1,5 @@
 import site
+import ./page/album_dialog { AlbumDialog }
 import ./page/bar { Bar }
 import ./page/keys
 import ./page/notes { Notes }
@@ -13,5 +14,6 @@ view Page() {
     <Stage/>
     <Ribbon/>
     <Notes/>
+    <AlbumDialog/>
   </main>
 }

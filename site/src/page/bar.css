@@ -48,9 +48,12 @@ button.animal:hover { border-color: var(--gold); }
   color: var(--muted-foreground);
 }
 
+.open-album { justify-self: end; }
+b { color: var(--gold); }
+
 @media (max-width: 860px) {
   header { grid-template-columns: 1fr auto; }
   h1 { font-size: 1.25rem; }
   nav { grid-area: 2 / 1 / 3 / 3; }
-  .animal { flex: 1; gap: 4px; padding: 0 4px; }
+  nav .animal { flex: 1; gap: 4px; padding: 0 4px; }
 }

@@ -1,7 +1,9 @@
-// The bar along the top, with a button for each animal.
+// The bar along the top, with a button for each animal and one for the album.
 import icons { Icon }
 import ../rules/animal { Animal }
+import ../rules/target { Find }
 import ../rules/visit { can_make_out }
+import ./collection
 import ./visitor
 
 pub table icon_of(animal: Animal) -> icons.Drawing {
@@ -17,6 +19,14 @@ pub view Bar() {
     <nav aria-label="Animals">
       for animal in Animal.all { <AnimalButton animal={animal}/> }
     </nav>
+    <button
+      class="animal open-album"
+      aria-label="Open the album"
+      on.click={collection.open(:whole)}
+    >
+      <Icon name={icons.book_open}/>"Album"
+      <b id="count">"{collection.album.entries.size}/{Find.all.size}"</b>
+    </button>
   </header>
 }
 

@@ -1,5 +1,6 @@
 // Says what's in the middle of the view, and offers the next step.
 import ../rules/visit { Focus }
+import ./collection
 import ./visitor
 import ./words
 
@@ -17,6 +18,7 @@ fn sentence(focus: Focus?) -> Text {
   if it.verdict != :clear { return words.obstacle(it.verdict, visitor.visit.animal) }
   match it.target {
     :animal(animal) => "You can make out the {animal.name}."
+    :find(find) if collection.album.has(find) => "{words.describe(find).title}."
     :find(_) => "You've spotted something."
   }
 }
@@ -26,6 +28,8 @@ fn offer(focus: Focus?) -> Text? {
   match (it.verdict, it.target) {
     (:needs_zoom, _) => "Look closer"
     (:clear, :animal(_)) => "Borrow its eyes"
+    (:clear, :find(find)) if collection.album.has(find) => "Compare eyes"
+    (:clear, :find(_)) => "Add to album"
     else => none
   }
 }

@@ -1,7 +1,10 @@
 // Has workers make the pictures that the page asks for, and keeps the latest of them.
 import browser
 import worker
+import ../rules/album { Entry }
+import ../rules/angle { in_degrees }
 import ../rules/animal { Animal }
+import ../rules/survey
 import ../scene/picture { Frame }
 import ./camera { Tile }
 import ./studio
@@ -11,10 +14,13 @@ const most_workers = 4
 // At 64 KB a tile, this is about 80 MB.
 const most_prints = 1200
 
-pub type Shot = tile(Animal, Tile)
+pub const portrait_pixels = 300
+
+// A portrait shows a discovery from where it was made, through any animal's eyes.
+pub type Shot = tile(Animal, Tile) | portrait(Entry, eyes: Animal)
 
 // The earlier ones are served first.
-pub type Customer = stage | ribbon | spares
+pub type Customer = album | stage | ribbon | spares
 
 var prints = Map<Shot, OffscreenCanvas>()
 var orders = List.filled(Customer.all.size, List<Shot>())
@@ -61,6 +67,19 @@ action work() {
 fn setup(shot: Shot) -> (Animal, Animal, Frame) {
   match shot {
     :tile(animal, tile) => (animal, animal, tile.frame())
+    :portrait(entry, eyes) => (entry.finder, eyes, portrait_frame(entry))
+  }
+}
+
+fn portrait_frame(entry: Entry) -> Frame {
+  it = survey.sighting(entry.finder, :find(entry.find)) else panic("an album has only what shows")
+  reach = max(in_degrees(max(it.half_width, it.half_height)) * 2.0, 2.2)
+  Frame {
+    left: in_degrees(it.bearing) - reach,
+    top: in_degrees(it.elevation) + reach,
+    pixel: 2.0 * reach / portrait_pixels,
+    width: portrait_pixels,
+    height: portrait_pixels,
   }
 }
 

@@ -1,8 +1,9 @@
 // The keyboard's shortcuts.
 import widgets/shortcuts { Command }
+import ./collection
 import ./visitor
 
-pub type Shortcut = left | right | up | down | zoom_in | zoom_out
+pub type Shortcut = left | right | up | down | zoom_in | zoom_out | album
 
 pub const commands: List<Command<Shortcut>> = [
   Command { id: Shortcut.left, label: "Turn left", keys: "left" },
@@ -11,6 +12,7 @@ pub const commands: List<Command<Shortcut>> = [
   Command { id: Shortcut.down, label: "Look down", keys: "down" },
   Command { id: Shortcut.zoom_in, label: "Zoom in", keys: "plus" },
   Command { id: Shortcut.zoom_out, label: "Zoom out", keys: "-" },
+  Command { id: Shortcut.album, label: "Open the album", keys: "a" },
 ]
 
 var listener = shortcuts.Listener()
@@ -27,5 +29,6 @@ pub fn press(event: KeyEvent) {
     :down => visitor.turn(0, -1)
     :zoom_in => visitor.zoom_in()
     :zoom_out => visitor.zoom_out()
+    :album => collection.open(:whole)
   }
 }

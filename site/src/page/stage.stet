@@ -100,7 +100,7 @@ fn tap(event: PointerEvent) {
     elevation: @shown.elevation_at(event.y),
   })
 
-  if visitor.focus?.verdict == Verdict.clear { visitor.act() }
+  visitor.act_on_click()
 }
 
 fn direction(gaze: Gaze) -> Text {

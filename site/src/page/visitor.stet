@@ -3,6 +3,7 @@ import ../rules/angle { from_degrees }
 import ../rules/animal { Animal }
 import ../rules/target { Target }
 import ../rules/visit { Visit, can_make_out }
+import ./collection
 import ./words
 import ./camera { Camera }
 
@@ -68,8 +69,17 @@ pub fn act() {
   match (it.verdict, it.target) {
     (:needs_zoom, target) => face(target)
     (:clear, :animal(animal)) => jump(animal)
+    (:clear, :find(find)) if collection.album.has(find) => collection.open(:one(find))
+    (:clear, :find(find)) => collection.discover(@visit, find)
     else => {}
   }
+}
+
+// A click on the picture jumps or discovers at once. For anything else, it only turns.
+pub fn act_on_click() {
+  it = @focus else return
+  is_known = it.target is :find(find) and collection.album.has(find)
+  if it.verdict == :clear and not is_known { act() }
 }
 
 // The jump is judged at once, and takes effect while the eyes are shut.

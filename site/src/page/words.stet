@@ -1,6 +1,7 @@
 // What the page says about each animal and each discovery.
 import ../rules/animal { Animal }
 import ../rules/sight { Verdict }
+import ../rules/target { Find }
 import ../rules/visit { stepping_stone }
 import ../rules/survey
 
@@ -29,4 +30,78 @@ pub fn why_no_jump(from: Animal, to: Animal) -> Text {
   }
 
   "The {to.name} {reason}. Go by way of the {stepping_stone(from, to).name}."
+}
+
+// `riddle` is shown before a thing is found, and `title` and `story` after.
+pub data Description { title: Literal, riddle: Literal, story: Literal }
+
+pub fn describe(find: Find) -> Description {
+  match find {
+    :windfalls => Description {
+      title: "Windfall apples",
+      riddle: "Something red has fallen",
+      story: "To a pigeon they blaze against the grass. A dog has one kind of cell for both red and green, so it has to find them by nose.",
+    }
+    :ladybird => Description {
+      title: "A ladybird",
+      riddle: "Spots on a leaf, close by",
+      story: "Its red coat warns birds that it tastes foul. The warning is wasted on eyes that can't see red, or can't see anything so small.",
+    }
+    :buzzard => Description {
+      title: "A buzzard",
+      riddle: "Trouble, high and far away",
+      story: "A pigeon's life depends on noticing a speck like this. For the others, it's lost in the blur of the sky.",
+    }
+    :bullseye => Description {
+      title: "The primrose's bullseye",
+      riddle: "A plain flower that isn't plain",
+      story: "An evening primrose reflects ultraviolet from the tips of its petals, and soaks it up in the middle. The mark leads bees to the nectar.",
+    }
+    :spider => Description {
+      title: "A crab spider",
+      riddle: "An ambush, white on white",
+      story: "It's as white as its daisy, which hides it from birds. But some crab spiders shine in ultraviolet, and bees are drawn to the glow.",
+    }
+    :brimstone => Description {
+      title: "The brimstone's patches",
+      riddle: "Wings with a secret signal",
+      story: "A male brimstone butterfly looks yellow all over. The ultraviolet patches on his forewings are meant for other butterflies.",
+    }
+    :hedgehog => Description {
+      title: "A hedgehog",
+      riddle: "Prickles in the dark",
+      story: "It waits out the day under the logs. A dog has a mirror behind its retina, which gives faint light a second chance to be caught.",
+    }
+    :owl => Description {
+      title: "A barn owl",
+      riddle: "Someone is home upstairs",
+      story: "The loft is nearly black to eyes that are made for daylight. A dog gives up some color and detail, and gets the dusk in return.",
+    }
+    :ball => Description {
+      title: "A blue ball",
+      riddle: "A toy left out in the grass",
+      story: "Blue is the color that stands out best on a lawn for a dog. A red ball is easier only for whoever throws it.",
+    }
+    :toad => Description {
+      title: "A toad",
+      riddle: "The flowerpot has a lodger",
+      story: "Toads eat snails. This one sits so deep in the gloom that only the orchard's blurriest eyes can tell that it's there.",
+    }
+    :gills => Description {
+      title: "A toadstool's gills",
+      riddle: "What the umbrella keeps dry",
+      story: "Any of these eyes could see under the cap. But only the snail is ever low enough to look up at it.",
+    }
+    :eggs => Description {
+      title: "A clutch of eggs",
+      riddle: "Pearls in a hollow log",
+      story: "Snails lay their eggs where it's damp and dark. Their eyes are poor at shapes, but good at faint light.",
+    }
+  }
+}
+
+pub table outcome(verdict: Verdict) -> Str {
+  :too_small            => "Too small"
+  :too_faint            => "Too faint"
+  :needs_zoom or :clear => "Makes it out"
 }

@@ -1,0 +1,96 @@
+import test_tabs { BrowserTab, TestColor, css, wait }
+import ../steps { click_at, jump_into, open_orchard, text_of }
+
+with test_tabs
+
+// The color at a point of one animal's picture, where both `x` and `y` go from 0 to 1.
+fn portrait_color(tab: BrowserTab, animal: Str, x: F64, y: F64) -> TestColor {
+  canvas = css(".portrait-{animal}")
+  box = tab.bounding_box(canvas)
+  tab.color_at(canvas, box.width * x, box.height * y)
+}
+
+test "an empty album says how to fill it" {
+  set_time_limit(120s)
+  tab = open_orchard()
+  tab.press("a")
+  expect tab.has_text(css("dialog"), "Nothing here yet.")
+  expect text_of(tab, "#progress") == "0 of 12 found"
+  tab.press("escape")
+  expect tab.count(css("dialog")) == 0
+}
+
+test "the pigeon finds the windfalls, and the album shows that the dog would lose them" {
+  set_time_limit(120s)
+  tab = open_orchard()
+  click_at(tab, -34, -15)
+  wait(2s)
+  expect text_of(tab, "h3") == "Windfall apples"
+  expect text_of(tab, "figcaption b") == "Pigeon|Bee|Dog|Snail"
+  expect text_of(tab, ".outcome") == "Makes it out|Too small|Too faint|Too small"
+
+  (to_pigeon, to_dog) =
+    (portrait_color(tab, "pigeon", 0.5, 0.5), portrait_color(tab, "dog", 0.5, 0.5))
+  grass_to_dog = portrait_color(tab, "dog", 0.8, 0.8)
+  expect to_pigeon.r > 2 * to_pigeon.g
+  expect (to_dog.r - grass_to_dog.r).abs() < 40 and (to_dog.g - grass_to_dog.g).abs() < 40
+
+  // Looking again doesn't add it twice, and a reload doesn't lose it.
+  tab.click("Keep looking")
+  click_at(tab, 0, 0)
+  expect text_of(tab, "#caption") == "Windfall apples."
+  tab.click("Compare eyes")
+  expect text_of(tab, "#progress") == "1 of 12 found"
+  tab.reload()
+  expect text_of(tab, "#count") == "1/12"
+}
+
+test "only the bee's picture of the primrose has a bullseye" {
+  set_time_limit(120s)
+  tab = open_orchard()
+  jump_into(tab, "dog")
+  jump_into(tab, "bee")
+  wait(3s)
+  click_at(tab, 19, -17)
+  wait(2s)
+  expect text_of(tab, "h3") == "The primrose's bullseye"
+  expect text_of(tab, ".outcome") == "Too faint|Makes it out|Too faint|Too faint"
+
+  // One point is inside the mark, and the other is on the tip of the same petal.
+  marked = ["pigeon", "bee", "dog", "snail"].filter(animal => {
+    (inner, tip) = (portrait_color(tab, animal, 0.5, 0.36), portrait_color(tab, animal, 0.5, 0.21))
+    (inner.r - tip.r).abs() + (inner.b - tip.b).abs() > 60
+  })
+
+  expect marked == ["bee"]
+}
+
+test "what the pigeon can't make out isn't discovered, or named" {
+  set_time_limit(120s)
+  tab = open_orchard()
+  click_at(tab, 4, 13.4)  // The owl's loft.
+  tab.press("enter")
+  wait(2s)
+  expect text_of(tab, "#caption")
+    == "Something is here, but to a pigeon it melts into the background."
+  expect text_of(tab, "#count") == "0/12" and tab.count(css("dialog")) == 0
+}
+
+test "a discovery made in another tab is kept along with this one's" {
+  set_time_limit(120s)
+  tab = open_orchard()
+  tab.store(:local, "album", `{"entries":[{"find":"toad","finder":"snail"}]}`, is_heard: false)
+  click_at(tab, -34, -15)
+  wait(1s)
+  tab.click("See all")
+  expect text_of(tab, "h3") == "Windfall apples|A toad"
+}
+
+test "a discovery is still shown when the browser has no room to save it" {
+  set_time_limit(120s)
+  tab = open_orchard()
+  tab.set_storage_full(true)
+  click_at(tab, -34, -15)
+  wait(1s)
+  expect text_of(tab, "h3") == "Windfall apples"
+}

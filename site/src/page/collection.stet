@@ -1,0 +1,47 @@
+// The album that the browser keeps, and which part of it is open.
+import storage
+import ../rules/album { Album, Entry }
+import ../rules/animal { Animal }
+import ../rules/target { Find }
+import ../rules/visit { Visit }
+import ./darkroom { Shot }
+
+// The view gets this long to come to rest on a discovery before the album covers it.
+const pause = 500ms
+
+pub type Opening = closed | one(Find) | whole
+
+live saved = storage.slot("album", Album())
+pub live album = @saved.value
+pub var opening = Opening.closed
+
+// The entries that are on show, with the newest first.
+pub live on_show: List<Entry> = match @opening {
+  :closed => []
+  :one(find) => @album.entries.filter(entry => entry.find == find)
+  :whole => @album.entries.reversed()
+}
+
+task order_portraits {
+  restart on @on_show
+
+  shots = @on_show.flat_map(entry => Animal.all.map(eyes => Shot.portrait(entry, eyes)))
+  darkroom.want(:album, shots)
+}
+
+pub fn open(part: Opening) {
+  reveal_soon.stop()
+  @opening = part
+}
+
+pub fn discover(visit: Visit, find: Find) {
+  @saved.change(it => _ = it.discover(visit, find))
+  if @saved.value.has(find) { reveal_soon(find) }
+}
+
+action reveal_soon(find: Find) {
+  restart if running
+
+  await sleep(pause)
+  @opening = :one(find)
+}

@@ -1,0 +1,54 @@
+article { display: grid; gap: 12px; margin: 0; }
+
+header {
+  display: flex;
+  flex-wrap: wrap;
+  align-items: baseline;
+  justify-content: space-between;
+  gap: 0 16px;
+}
+
+h3 { margin: 0; font-size: 1.6rem; font-weight: 500; }
+small, .outcome { color: var(--muted-foreground); }
+p { max-width: 46rem; margin: 0; line-height: 1.5; }
+
+.portraits {
+  display: grid;
+  grid-template-columns: repeat(4, 1fr);
+  gap: 12px;
+}
+
+figure { min-width: 0; margin: 0; }
+
+canvas {
+  display: block;
+  width: 100%;
+  border-radius: 10px;
+  background: var(--edge);
+}
+
+.is-clear canvas { box-shadow: 0 0 0 2px var(--gold); }
+.is-clear .outcome { color: var(--gold); }
+
+figcaption {
+  display: flex;
+  flex-wrap: wrap;
+  align-items: center;
+  justify-content: space-between;
+  gap: 0 6px;
+  margin: 7px 2px 0;
+  font-size: 0.85rem;
+}
+
+b {
+  display: flex;
+  align-items: center;
+  gap: 5px;
+  color: var(--foreground);
+  font-weight: 500;
+}
+
+@media (max-width: 640px) {
+  .portraits { grid-template-columns: 1fr 1fr; gap: 10px; }
+  figcaption { font-size: 0.78rem; }
+}

@@ -1,0 +1,48 @@
+// One discovery, side by side through all four pairs of eyes.
+import browser
+import icons { Icon }
+import ../rules/album { Entry }
+import ../rules/animal { Animal }
+import ../rules/survey
+import ./bar { icon_of }
+import ./darkroom
+import ./words
+
+pub view Spread(entry: Entry) {
+  description = words.describe(entry.find)
+  sighting = survey.sighting(entry.finder, :find(entry.find)) else return
+
+  <article>
+    <header>
+      <h3>{description.title}</h3>
+      <small>"Found by the {entry.finder.name}, and seen here from where it was"</small>
+    </header>
+    <div class="portraits">
+      for eyes in Animal.all {
+        verdict = sighting.verdict_at_best(eyes)
+        <figure class.is-clear={verdict == :clear}>
+          <canvas
+            class="portrait-{eyes.name}"
+            width={darkroom.portrait_pixels}
+            height={darkroom.portrait_pixels}
+            role="img"
+            aria-label="{description.title}, through the {eyes.name}'s eyes"
+            on.mount={await show(element, entry, eyes)}
+          ></canvas>
+          <figcaption>
+            <b><Icon name={icon_of(eyes)}/>{eyes.title}</b>
+            <span class="outcome">{words.outcome(verdict)}</span>
+          </figcaption>
+        </figure>
+      }
+    </div>
+    <p>{description.story}</p>
+  </article>
+}
+
+fn show(canvas: HTMLCanvasElement, entry: Entry, eyes: Animal) {
+  await until darkroom.print_of(:portrait(entry, eyes)) is not none
+  print = darkroom.print_of(:portrait(entry, eyes)) else return
+  pen = canvas.get_context("2d") else return
+  pen.draw_image(print, 0, 0)
+}
