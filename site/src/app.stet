@@ -1,4 +1,5 @@
 import site
+import widgets/dialog
 import ./page/album_dialog { AlbumDialog }
 import ./page/bar { Bar }
 import ./page/keys
@@ -15,5 +16,6 @@ view Page() {
     <Ribbon/>
     <Notes/>
     <AlbumDialog/>
+    <dialog.ConfirmDialog/>
   </main>
 }

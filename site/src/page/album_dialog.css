@@ -52,3 +52,5 @@ h2 span {
   color: var(--muted-foreground);
   text-align: center;
 }
+
+.start-over { justify-self: center; }

@@ -29,6 +29,10 @@ pub view AlbumDialog() {
         <p class="blank">
           "Nothing here yet. Click on something that you can make out in the orchard, and it will be shown here as each of the four animals would see it."
         </p>
+      } else if collection.opening == :whole {
+        <button class="ghost start-over" on.click={collection.ask_to_empty()}>
+          "Start a new album"
+        </button>
       }
     </div>
   </dialog.Dialog>

@@ -1,5 +1,5 @@
 import test_tabs { BrowserTab, TestColor, css, wait }
-import ../steps { click_at, jump_into, open_orchard, text_of }
+import ../steps { click_at, host, jump_into, open_orchard, text_of }
 
 with test_tabs
 
@@ -25,7 +25,7 @@ test "the pigeon finds the windfalls, and the album shows that the dog would los
   tab = open_orchard()
   click_at(tab, -34, -15)
   wait(2s)
-  expect text_of(tab, "h3") == "Windfall apples"
+  expect text_of(tab, "dialog h3") == "Windfall apples"
   expect text_of(tab, "figcaption b") == "Pigeon|Bee|Dog|Snail"
   expect text_of(tab, ".outcome") == "Makes it out|Too small|Too faint|Too small"
 
@@ -53,7 +53,7 @@ test "only the bee's picture of the primrose has a bullseye" {
   wait(3s)
   click_at(tab, 19, -17)
   wait(2s)
-  expect text_of(tab, "h3") == "The primrose's bullseye"
+  expect text_of(tab, "dialog h3") == "The primrose's bullseye"
   expect text_of(tab, ".outcome") == "Too faint|Makes it out|Too faint|Too faint"
 
   // One point is inside the mark, and the other is on the tip of the same petal.
@@ -83,7 +83,7 @@ test "a discovery made in another tab is kept along with this one's" {
   click_at(tab, -34, -15)
   wait(1s)
   tab.click("See all")
-  expect text_of(tab, "h3") == "Windfall apples|A toad"
+  expect text_of(tab, "dialog h3") == "Windfall apples|A toad"
 }
 
 test "a discovery is still shown when the browser has no room to save it" {
@@ -92,5 +92,50 @@ test "a discovery is still shown when the browser has no room to save it" {
   tab.set_storage_full(true)
   click_at(tab, -34, -15)
   wait(1s)
-  expect text_of(tab, "h3") == "Windfall apples"
+  expect text_of(tab, "dialog h3") == "Windfall apples"
+}
+
+test "the hints lead through all four animals to a full album, by keyboard alone" {
+  set_time_limit(240s)
+  tab = open_orchard()
+  var story = List<Text>()
+  for _ in 0..15 {
+    tab.press("h")
+    tab.press("enter")
+    wait(550ms)
+    if tab.count(css("dialog")) == 0 {
+      story.push(host(tab))
+    } else {
+      story.push(text_of(tab, "dialog h3"))
+      tab.press("enter")
+    }
+  }
+
+  expect story == [
+    "Windfall apples", "A ladybird", "A buzzard", "A blue ball", "Dog", "A hedgehog", "A barn owl",
+    "Bee", "The primrose's bullseye", "A crab spider", "The brimstone's patches", "Snail", "A toad",
+    "A toadstool's gills", "A clutch of eggs",
+  ]
+  expect text_of(tab, "#count") == "12/12" and not tab.is_visible("Hint")
+  tab.click("A toad")
+  expect tab.has_text(css("dialog"), "You've found all twelve.")
+}
+
+test "the checklist shows riddles until they're solved, and emptying the album asks first" {
+  set_time_limit(120s)
+  tab = open_orchard()
+  tab.click("Hint")
+  tab.click("Add to album")
+  wait(1s)
+  tab.click("Keep looking")
+  expect text_of(tab, ".checklist li")
+    == "Windfall apples|Spots on a leaf, close by|Trouble, high and far away|A toy left out in the grass"
+
+  tab.click("Open the album")
+  tab.click("Start a new album")
+  tab.click("Cancel")
+  expect text_of(tab, "#progress") == "1 of 12 found"
+  tab.click("Start a new album")
+  tab.click("Empty it")
+  expect text_of(tab, "#progress") == "0 of 12 found"
 }

@@ -1,5 +1,6 @@
 // The album that the browser keeps, and which part of it is open.
 import storage
+import widgets/dialog
 import ../rules/album { Album, Entry }
 import ../rules/animal { Animal }
 import ../rules/target { Find }
@@ -44,4 +45,18 @@ action reveal_soon(find: Find) {
 
   await sleep(pause)
   @opening = :one(find)
+}
+
+pub action ask_to_empty() {
+  skip if running
+
+  detail = "Everything will be there to find again."
+  if await dialog.confirm(
+    "Empty the album?",
+    detail: detail,
+    accept: "Empty it",
+    is_destructive: true,
+  ) {
+    @saved.set(Album())
+  }
 }

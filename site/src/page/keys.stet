@@ -3,7 +3,7 @@ import widgets/shortcuts { Command }
 import ./collection
 import ./visitor
 
-pub type Shortcut = left | right | up | down | zoom_in | zoom_out | album
+pub type Shortcut = left | right | up | down | zoom_in | zoom_out | hint | album
 
 pub const commands: List<Command<Shortcut>> = [
   Command { id: Shortcut.left, label: "Turn left", keys: "left" },
@@ -12,6 +12,7 @@ pub const commands: List<Command<Shortcut>> = [
   Command { id: Shortcut.down, label: "Look down", keys: "down" },
   Command { id: Shortcut.zoom_in, label: "Zoom in", keys: "plus" },
   Command { id: Shortcut.zoom_out, label: "Zoom out", keys: "-" },
+  Command { id: Shortcut.hint, label: "Take a hint", keys: "h" },
   Command { id: Shortcut.album, label: "Open the album", keys: "a" },
 ]
 
@@ -29,6 +30,7 @@ pub fn press(event: KeyEvent) {
     :down => visitor.turn(0, -1)
     :zoom_in => visitor.zoom_in()
     :zoom_out => visitor.zoom_out()
+    :hint => visitor.take_hint()
     :album => collection.open(:whole)
   }
 }

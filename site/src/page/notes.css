@@ -31,7 +31,7 @@ section dl div {
 dt { color: var(--muted-foreground); font-size: 0.75rem; white-space: nowrap; }
 dd { margin: 0; font-weight: 600; }
 
-svg { grid-row: span 2; border-radius: 50%; background: var(--edge); }
+dl svg { grid-row: span 2; border-radius: 50%; background: var(--edge); }
 .all { fill: none; }
 .seen { fill: none; stroke: var(--gold); stroke-width: 19; }
 line { stroke: var(--gold); stroke-width: 40; }
@@ -57,6 +57,24 @@ line { stroke: var(--gold); stroke-width: 40; }
   border-radius: 6px;
   box-shadow: inset 0 0 0 1px rgb(255 255 255 / 0.14);
 }
+
+section + section { gap: 6px; padding-top: 14px; border-top: 1px solid var(--edge); }
+header { display: flex; align-items: center; justify-content: space-between; gap: 8px; }
+h3 { margin: 0; font-size: 1.1rem; font-weight: 500; }
+
+.checklist { margin: 0 0 4px; padding: 0; list-style: none; }
+.checklist li { margin: 0; }
+
+.checklist span, .checklist button {
+  display: flex;
+  align-items: center;
+  gap: 9px;
+  min-height: 32px;
+}
+
+.checklist span { font-style: italic; }
+.checklist button { color: var(--gold); }
+.checklist button:hover { text-decoration: underline; }
 
 details { margin-top: auto; }
 summary { color: var(--muted-foreground); }

@@ -1,9 +1,12 @@
 // The field notes beside the picture, on the eyes that the visitor has borrowed.
+import icons { Icon }
 import widgets/shortcuts
+import ../rules/album { finds_for }
 import ../rules/angle { in_degrees }
 import ../rules/animal { Animal }
 import ../rules/retina
 import ../scene/light { Light, even }
+import ./collection
 import ./keys
 import ./visitor
 import ./words
@@ -38,12 +41,40 @@ pub view Notes() {
       </dl>
       <Swatches animal={@animal}/>
     </section>
+    <Checklist animal={@animal}/>
     <details class="wide-only">
       <summary>"Keyboard"</summary>
       <p>"While the picture has the focus, Enter presses the button on it."</p>
       <shortcuts.Sheet commands={keys.commands}/>
     </details>
   </aside>
+}
+
+view Checklist(animal: Animal) {
+  <section>
+    <header>
+      <h3>"What a {animal.name} can find"</h3>
+      if not collection.album.is_full() {
+        <button class="small" on.click={visitor.take_hint()}>
+          <Icon name={icons.lightbulb}/>"Hint"
+        </button>
+      }
+    </header>
+    <ul class="checklist">
+      for find in finds_for(animal) {
+        <li>
+          if collection.album.has(find) {
+            <button class="plain" on.click={collection.open(:one(find))}>
+              <Icon name={icons.circle_check}/>{words.describe(find).title}
+            </button>
+          } else {
+            <span><Icon name={icons.circle_dashed}/>{words.describe(find).riddle}</span>
+          }
+        </li>
+      }
+    </ul>
+    <p id="next">{words.next_step(collection.album, animal)}</p>
+  </section>
 }
 
 // The field of view from above, as a slice of a pie.

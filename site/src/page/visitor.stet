@@ -54,6 +54,10 @@ pub fn face(target: Target) {
   Window.focus("view")
 }
 
+pub fn take_hint() {
+  if collection.album.hint(@visit.animal) is some(target) { face(target) }
+}
+
 pub fn look_for(animal: Animal) {
   if can_make_out(@visit.animal, :animal(animal)) {
     face(:animal(animal))

@@ -1,4 +1,5 @@
 // What the page says about each animal and each discovery.
+import ../rules/album { Album }
 import ../rules/animal { Animal }
 import ../rules/sight { Verdict }
 import ../rules/target { Find }
@@ -30,6 +31,14 @@ pub fn why_no_jump(from: Animal, to: Animal) -> Text {
   }
 
   "The {to.name} {reason}. Go by way of the {stepping_stone(from, to).name}."
+}
+
+pub fn next_step(album: Album, eyes: Animal) -> Text {
+  match album.hint(eyes) {
+    none => "Your album is full. Wander as you like."
+    some(:find(_)) => "Click on another animal to borrow its eyes."
+    some(:animal(next)) => "That's all that a {eyes.name} can find. Try the {next.name} next."
+  }
 }
 
 // `riddle` is shown before a thing is found, and `title` and `story` after.
