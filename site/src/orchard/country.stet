@@ -1,7 +1,7 @@
 // What lies around the orchard: a fence, a hedge, and hills.
 import random { Rng }
 import ../scene/light { color }
-import ../scene/paint { matte }
+import ../scene/paint { Paint, matte }
 import ../scene/solid { block, oval, tube }
 import ../scene/space { heading, up, vec }
 import ./model { Model, between }
@@ -20,7 +20,7 @@ pub fn add_country(edit orchard: Model) {
 }
 
 fn add_fence(edit orchard: Model) {
-  paint = matte(0xe6dfcc)
+  paint = Paint { color: color(0xe6dfcc, ultraviolet: 0.4) }
   for i in 0..72 {
     (post, next) = (heading(F64(i) * 5.0) * boundary, heading(F64(i + 1) * 5.0) * boundary)
     orchard.add(paint, block(post + up * 0.55, vec(0.06, 0.55, 0.06)))

@@ -1,13 +1,13 @@
 // What people have built or left lying about, and the creatures that shelter there.
 import ../scene/light { color }
-import ../scene/paint { Paint, glossy, matte }
+import ../scene/paint { Paint, matte }
 import ../scene/solid { ball, block, oval, tube }
 import ../scene/space { Pose, heading, up, vec }
 import ./creatures
 import ./model { Model }
 import ./trees { apple_skin, bark }
 
-const white_paint = matte(0xf0ead8)
+const white_paint = Paint { color: color(0xf0ead8, ultraviolet: 0.4) }
 
 pub fn add_farm(edit orchard: Model) {
   orchard.place(barn(), Pose { at: vec(1.6, 0, 7.6), facing: heading(200) })
@@ -47,7 +47,7 @@ fn barn() -> Model {
   barn.add(bark, tube(vec(-0.7, 2.54, -0.45), vec(0.7, 2.54, -0.45), 0.04))
   add_trim(edit barn)
   barn.place(creatures.owl(), Pose { at: vec(0.05, 2.55, -0.45), scale: 1.45 }, target: :find(:owl))
-  barn.darken(oval(vec(0, 2.95, -0.9), vec(1.3, 1.2, 0.87)), 0.05)
+  barn.darken(oval(vec(0, 2.95, -0.9), vec(1.3, 1.2, 0.87)), 0.025)
   barn
 }
 
@@ -71,6 +71,7 @@ fn add_trim(edit barn: Model) {
 
 // The logs are stacked over a gap, where a hedgehog sleeps.
 fn woodpile() -> Model {
+  (rings, earth) = (matte(0xdcb47c, :stripes(color(0xb88850), 6)), matte(0x302420))
   var pile = Model()
   for row in 0..5 {
     for i in 0..8 - row {
@@ -78,17 +79,19 @@ fn woodpile() -> Model {
       if row < 3 and x.abs() < 0.35 - F64(row) * 0.1 { continue }
       front = vec(x, 0.1 + F64(row) * 0.172, F64((i * 7 + row * 3) % 4) * 0.025)
       pile.add(bark, tube(front - vec(0, 0, 0.8), front, 0.102))
-      pile.add(matte(0xdcb47c, :mottled(color(0xc89c64), 2)), oval(front, vec(0.1, 0.1, 0.008)))
+      pile.add(bark, oval(front, vec(0.102, 0.102, 0.002)))
+      pile.add(rings, oval(front, vec(0.088, 0.008, 0.088), axis: vec(0, 0, 1)))
     }
   }
 
-  pile.add(bark, block(vec(0, 0.25, -0.75), vec(0.45, 0.25, 0.03)))
+  pile.add(earth, block(vec(0, 0.28, -0.55), vec(0.42, 0.28, 0.03)))
+  pile.add(earth, oval(vec(0, 0, -0.35), vec(0.45, 0.02, 0.4)))
   pile.place(
     creatures.hedgehog(),
     Pose { at: vec(0, 0, -0.24), facing: heading(48), scale: 1.15 },
     target: :find(:hedgehog),
   )
-  pile.darken(oval(vec(0, 0.1, -0.45), vec(0.6, 0.55, 0.55)), 0.09)
+  pile.darken(oval(vec(0, 0.1, -0.45), vec(0.6, 0.55, 0.55)), 0.03)
   pile
 }
 
@@ -113,7 +116,7 @@ fn hive() -> Model {
 
 fn windfalls() -> Model {
   // Out in the open, these get more of the sky's light than the ones among the leaves.
-  skin = Paint { ..apple_skin, openness: 1.65, is_glossy: false }
+  skin = Paint { ..apple_skin, openness: 1.5, is_glossy: false }
   var apples = Model()
   for i in 0..6 {
     at = heading(F64(i) * 137.5) * (F64(i).sqrt() * 0.125) + up * 0.052
@@ -126,7 +129,10 @@ fn windfalls() -> Model {
 
 fn toy_ball() -> Model {
   var toy = Model()
-  toy.add(glossy(0x2864f0), ball(vec(0, 0, 0), 0.1))
+  toy.add(
+    Paint { color: color(0x2864f0, ultraviolet: 0.2), is_glossy: true },
+    ball(vec(0, 0, 0), 0.1),
+  )
   toy.add(white_paint, oval(vec(0, 0, 0), vec(0.103, 0.045, 0.103), axis: vec(1, 1, 0)))
   toy
 }

@@ -5,19 +5,19 @@ import ../scene/light { color }
 import ../scene/noise
 import ../scene/paint { Paint, matte, thin }
 import ../scene/solid { blade, oval, tube }
-import ../scene/space { Pose, heading, up, vec }
+import ../scene/space { Pose, Vec, heading, up, vec }
 import ./creatures
 import ./layout { below, eye_of }
 import ./model { Model, any_direction, between }
 import ./trees { leaf_paint }
 
-const daisy_white = thin(color(0xe8e8e0))
+const daisy_white = thin(color(0xe8e8e0, ultraviolet: 0.09))
 
 pub fn plant_flowers(edit orchard: Model) {
   var dice = random.new(5)
   plant_near_bee(edit orchard, edit dice)
   for _ in 0..46 {
-    at = eye_of(:bee) + heading(between(edit dice, -5, 112)) * between(edit dice, 0.34, 0.95)
+    at = eye_of(:bee) + heading(between(edit dice, -5, 90)) * between(edit dice, 0.34, 0.95)
     head = below(at) + up * between(edit dice, 0.22, 0.52)
     facing = heading(between(edit dice, 190, 260), between(edit dice, 25, 65))
     plant(edit orchard, edit dice, any_flower(edit dice), Pose { at: head, facing })
@@ -27,7 +27,7 @@ pub fn plant_flowers(edit orchard: Model) {
     at = heading(between(edit dice, 0, 360)) * (1.9 + dice.float().pow(1.5) * 8.0)
 
     // They grow in drifts.
-    if noise.noise(at.x * 0.7, at.z * 0.7) < 0.5 { continue }
+    if noise.noise(at.x * 0.7, at.z * 0.7) < 0.5 or is_in_hedgehogs_door(at) { continue }
     pose = Pose {
       at: at + up * between(edit dice, 0.09, 0.16),
       facing: heading(215, 55),
@@ -41,12 +41,14 @@ pub fn plant_flowers(edit orchard: Model) {
   // The first of these hides the bee from the pigeon.
   for head in [
     eye_of(:bee).mix(eye_of(:pigeon), 0.15),
-    vec(1.75, 0.95, -1.0),
-    vec(1.5, 0.72, -0.7),
+    vec(2.1, 0.95, -1.15),
+    vec(1.95, 0.72, -0.75),
   ] {
     plant(edit orchard, edit dice, sunflower(), Pose { at: head, facing: heading(215, 22) })
   }
 }
+
+fn is_in_hedgehogs_door(at: Vec) -> Bool { (at - vec(1.9, 0, 0.9)).length() < 0.6 }
 
 fn plant_near_bee(edit orchard: Model, edit dice: Rng) {
   plant(edit orchard, edit dice, primrose(:find(:bullseye)), before_bee(52, -14, 0.17))
@@ -80,7 +82,7 @@ fn before_bee(bearing: F64, elevation: F64, distance: F64) -> Pose {
 // Puts a flower on a leafy stem.
 fn plant(edit orchard: Model, edit dice: Rng, flower: Model, pose: Pose) {
   neck = pose.point(vec(0, -0.02, -0.04))
-  thickness = 0.001 + pose.at.y.powi(2) * 0.009
+  thickness = 0.001 + pose.at.y.powi(2) * 0.014
   orchard.place(flower, pose)
   orchard.add(leaf_paint(0.4), tube(below(neck), neck, thickness))
   orchard.add(leaf_paint(0.4), tube(neck, pose.point(vec(0, 0, -0.006)), thickness))

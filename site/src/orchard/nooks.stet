@@ -14,7 +14,7 @@ pub fn add_nooks(edit orchard: Model) {
   orchard.place(toadstool(), Pose { ..before_snail(140, 0.4), scale: 0.55 })
   orchard.place(nest(), before_snail(25, 0.23))
   add_bough(edit orchard)
-  soaring = Pose { at: eye_of(:pigeon) + heading(-4, 17) * 62.0, facing: heading(215, 50) }
+  soaring = Pose { at: eye_of(:pigeon) + heading(-4, 17) * 62.0, facing: heading(160, 62) }
   orchard.place(creatures.buzzard(), soaring, target: :find(:buzzard))
 }
 
@@ -25,16 +25,16 @@ fn before_snail(bearing: F64, distance: F64) -> Pose {
 
 // It lies on its side, with a toad at the back of it.
 fn flowerpot() -> Model {
-  (clay, soot) = (matte(0xc87048, :mottled(color(0xb8603c), 4)), matte(0x302420))
+  (clay, soot) = (matte(0xc87048, :mottled(color(0xb8603c), 4)), matte(0x100c0a))
   (mouth, base) = (vec(0, 0.135, 0), vec(0, 0.11, -0.28))
   var pot = Model()
-  pot.add(clay, tube(mouth, base, 0.13, taper: 0.75))
+  pot.add(clay, tube(mouth, base, 0.13, taper: 0.86))
   pot.add(clay, tube(mouth, mouth.mix(base, 0.16), 0.14))
   pot.add(clay, tube(mouth + vec(0, 0, 0.004), mouth, 0.125, taper: 1.12))
-  pot.add(soot, tube(mouth.mix(base, 0.1), base, 0.124, taper: 0.76))
-  pot.add(soot, oval(base, vec(0.098, 0.098, 0.004)))
+  pot.add(soot, tube(mouth.mix(base, 0.02), base, 0.12, taper: 0.8))
+  pot.add(soot, oval(base, vec(0.111, 0.111, 0.004)))
   pot.place(creatures.toad(), Pose { at: vec(0, 0.045, -0.15), scale: 1.7 }, target: :find(:toad))
-  pot.darken(oval(vec(0, 0.12, -0.15), vec(0.135, 0.135, 0.16)), 0.05)
+  pot.darken(oval(vec(0, 0.118, -0.2), vec(0.124, 0.124, 0.21)), 0.009)
   pot
 }
 
@@ -66,6 +66,7 @@ fn nest() -> Model {
   nest.add(bark, oval(back, vec(0.112, 0.112, 0.01)))
   nest.add(matte(0xc8a070), tube(mouth + vec(0, 0, 0.004), mouth, 0.097, taper: 1.155))
   nest.add(rot, tube(mouth, back, 0.098))
+  nest.add(rot, oval(vec(0, 0.03, -0.14), vec(0.1, 0.1, 0.005)))
   nest.add(rot, oval(vec(0, 0, -0.08), vec(0.1, 0.012, 0.1)))
   for i in 0..26 {
     spread = F64(i).sqrt()
@@ -73,7 +74,7 @@ fn nest() -> Model {
     nest.add(glossy(0xfcf8ec), ball(at, 0.0105), target: :find(:eggs))
   }
 
-  nest.darken(oval(vec(0, 0.03, -0.085), vec(0.108, 0.108, 0.12)), 0.016)
+  nest.darken(oval(vec(0, 0.03, -0.085), vec(0.108, 0.108, 0.12)), 0.007)
   nest
 }
 
@@ -99,7 +100,7 @@ fn add_bough(edit orchard: Model) {
   )
   sprig.place(
     creatures.ladybird(),
-    Pose { at: vec(-0.003, 0.003, 0.085), scale: 1.2 },
+    Pose { at: vec(-0.003, 0.003, 0.085), scale: 0.88 },
     target: :find(:ladybird),
   )
   orchard.place(sprig, leaf)

@@ -2,7 +2,6 @@
   width: min(1120px, 100vw - 16px);
   max-width: none;
   max-height: calc(100dvh - 24px);
-  gap: 0;
   padding: 0;
   border: 1px solid var(--edge);
   border-radius: 16px;
@@ -14,6 +13,7 @@
 .top {
   position: sticky;
   top: 0;
+  margin: 0;
   display: flex;
   align-items: center;
   gap: 8px;

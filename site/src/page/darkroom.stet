@@ -73,7 +73,7 @@ fn setup(shot: Shot) -> (Animal, Animal, Frame) {
 
 fn portrait_frame(entry: Entry) -> Frame {
   it = survey.sighting(entry.finder, :find(entry.find)) else panic("an album has only what shows")
-  reach = max(in_degrees(max(it.half_width, it.half_height)) * 2.0, 2.2)
+  reach = max(in_degrees(max(it.half_width, it.half_height)) * 2.0, 1.6)
   Frame {
     left: in_degrees(it.bearing) - reach,
     top: in_degrees(it.elevation) + reach,

@@ -70,6 +70,8 @@ h3 { margin: 0; font-size: 1.1rem; font-weight: 500; }
   align-items: center;
   gap: 9px;
   min-height: 32px;
+  padding: 0;
+  margin: 0;
 }
 
 .checklist span { font-style: italic; }

@@ -10,7 +10,7 @@ header {
 
 h3 { margin: 0; font-size: 1.6rem; font-weight: 500; }
 small, .outcome { color: var(--muted-foreground); }
-p { max-width: 46rem; margin: 0; line-height: 1.5; }
+p { margin: 0; line-height: 1.5; }
 
 .portraits {
   display: grid;
@@ -34,8 +34,7 @@ figcaption {
   display: flex;
   flex-wrap: wrap;
   align-items: center;
-  justify-content: space-between;
-  gap: 0 6px;
+  gap: 0 10px;
   margin: 7px 2px 0;
   font-size: 0.85rem;
 }

@@ -73,19 +73,16 @@ canvas.is-held { cursor: grabbing; }
   text-align: center;
 }
 
-.brackets {
+.outline {
   position: absolute;
-  border: 3px solid white;
-  border-radius: 10px;
-  mask:
-    linear-gradient(to right, #000 14px, transparent 14px calc(100% - 14px), #000 0),
-    linear-gradient(#000 14px, transparent 14px calc(100% - 14px), #000 0);
-  mask-composite: intersect;
+  border: 2px solid white;
+  border-radius: 14px;
+  box-shadow: 0 0 0 1px rgb(0 0 0 / 0.4), inset 0 0 0 1px rgb(0 0 0 / 0.4);
   translate: -50% -50%;
   pointer-events: none;
 }
 
-.stage:has(.brackets) .reticle { opacity: 0; }
+.stage:has(.outline) .reticle { opacity: 0; }
 
 /* The lids are the shadow around an oval, which is larger than the picture while they're open. */
 .eyelids {

@@ -134,7 +134,7 @@ pub view Stage() {
     ></canvas>
     <p id="direction">{direction(@gaze)}</p>
     <div class="reticle"></div>
-    if visitor.focus is some(it) and it.verdict == :clear { <Brackets around={it.sighting}/> }
+    if visitor.focus is some(it) and it.verdict == :clear { <Outline around={it.sighting}/> }
     <div class="eyelids" class.is-shut={visitor.jump.running}></div>
     <Caption/>
     <div class="zoom">
@@ -162,14 +162,14 @@ pub view Stage() {
   </section>
 }
 
-view Brackets(around: Sighting) {
+view Outline(around: Sighting) {
   live x = @shown.x_of(@shown.bearing + shortest_turn(in_degrees(around.bearing) - @shown.bearing))
   live y = @shown.y_of(in_degrees(around.elevation))
 
   fn pixels(half: Int) -> F64 { 2.0 * in_degrees(half) / @shown.degrees_per_pixel() + 24.0 }
 
   <div
-    class="brackets"
+    class="outline"
     style.left="{@x}px"
     style.top="{@y}px"
     style.width="{pixels(around.half_width)}px"

@@ -10,8 +10,9 @@ pub Rgb is vector
 // One kind of light-sensing cell: the bands that it catches, and the color that stands for it.
 data Receptor { catches: Light, shown_as: Rgb }
 
-// Light that's much dimmer than `dimmest` looks black.
-pub type Retina { receptors: List<Receptor>, dimmest: F64 }
+// `night_vision` is the share of a receptor's signal that's given to faint light. Half of that
+// share is reached in light as dim as `dimmest`.
+pub type Retina { receptors: List<Receptor>, night_vision: F64 = 0.0, dimmest: F64 = 1.0 }
 
 const pigeon_retina = Retina {
   receptors: [
@@ -19,17 +20,15 @@ const pigeon_retina = Retina {
     Receptor { catches: Light { green: 1.0 }, shown_as: Rgb { g: 1.0 } },
     Receptor { catches: Light { red: 1.0 }, shown_as: Rgb { r: 1.0 } },
   ],
-  dimmest: 0.1,
 }
 
 // A screen has no ultraviolet, so purple stands in for it.
 const bee_retina = Retina {
   receptors: [
-    Receptor { catches: Light { ultraviolet: 1.0 }, shown_as: Rgb { r: 0.64, g: -0.08, b: 0.58 } },
-    Receptor { catches: Light { blue: 1.0 }, shown_as: Rgb { g: 0.26, b: 0.36 } },
-    Receptor { catches: Light { green: 1.0 }, shown_as: Rgb { r: 0.36, g: 0.82, b: 0.06 } },
+    Receptor { catches: Light { ultraviolet: 1.0 }, shown_as: Rgb { r: 0.6, b: 0.5 } },
+    Receptor { catches: Light { blue: 1.0 }, shown_as: Rgb { r: -0.05, g: 0.2, b: 0.5 } },
+    Receptor { catches: Light { green: 1.0 }, shown_as: Rgb { r: 0.45, g: 0.8 } },
   ],
-  dimmest: 0.06,
 }
 
 // One receptor catches both red and green, so it can't tell them apart.
@@ -38,13 +37,15 @@ const dog_retina = Retina {
     Receptor { catches: Light { blue: 1.0 }, shown_as: Rgb { r: 0.05, g: 0.18, b: 1.0 } },
     Receptor { catches: Light { green: 0.7, red: 0.3 }, shown_as: Rgb { r: 0.95, g: 0.82 } },
   ],
-  dimmest: 0.015,
+  night_vision: 0.28,
+  dimmest: 0.008,
 }
 
 const snail_retina = Retina {
   receptors: [
     Receptor { catches: Light { blue: 0.4, green: 0.6 }, shown_as: Rgb { r: 1.0, g: 1.0, b: 1.0 } },
   ],
+  night_vision: 0.42,
   dimmest: 0.001,
 }
 
@@ -60,7 +61,9 @@ pub fn of(animal: Animal) -> read Retina {
 // How strongly a receptor responds, from 0 in the dark to 1 for white in full sun.
 fn Retina.signal(self, receptor: Receptor, light: Light) -> F64 {
   caught = min(light.times(receptor.catches).total(), 1.0)
-  (1.0 + caught / @dimmest).ln() / (1.0 + 1.0 / @dimmest).ln()
+  by_day = (1.0 + 12.0 * caught).ln() / F64(13).ln()
+  by_night = caught * (1.0 + @dimmest) / (caught + @dimmest)
+  by_day + (by_night - by_day) * @night_vision
 }
 
 pub fn Retina.color(self, light: Light) -> Rgb {

@@ -33,9 +33,9 @@ test "the snail sees only grays" (sample: Sample) {
 test "a red and a green that the pigeon can't confuse are the same to the dog" {
   (red, green) = (Light { red: 0.7 }, Light { green: 0.3 })
   expect of(:dog).contrast(red, green) == 0
-  expect of(:pigeon).contrast(red, green) == 87  // ln 8 / ln 11
+  expect of(:pigeon).contrast(red, green) == 87  // ln 9.4 / ln 13
 }
 
 test "the snail sees best in the dark, and then the dog" {
-  expect Animal.all.map(animal => of(animal).contrast(darkness, even(0.01))) == [4, 5, 12, 35]
+  expect Animal.all.map(animal => of(animal).contrast(darkness, even(0.01))) == [4, 4, 19, 41]
 }

@@ -9,7 +9,7 @@ fn jumps_from(animal: Animal) -> List<Animal> {
 test "only the dog can make out the bee, and the snail can make out only the dog" {
   expect jumps_from(:pigeon) == [:dog, :snail]
   expect jumps_from(:bee) == [:dog, :snail]
-  expect jumps_from(:dog) == [:pigeon, :bee, :snail]
+  expect jumps_from(:dog) == [:pigeon, :bee]
   expect jumps_from(:snail) == [:dog]
 }
 

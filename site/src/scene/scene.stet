@@ -94,7 +94,7 @@ fn Scene.daylight_at(self, point: Vec) -> F64 {
   var share = 1.0
   for hollow in @hollows {
     nearness = hollow.space.own(point).length_squared()
-    if nearness < 1.0 { share *= hollow.light.pow(ease(1.0, 0.5, nearness)) }
+    if nearness < 1.0 { share *= hollow.light.pow(ease(1.0, 0.6, nearness)) }
   }
 
   share
