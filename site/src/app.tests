@@ -1,4 +1,4 @@
-import test_tabs { css, wait }
+import test_tabs { TestColor, css, wait }
 import ./steps { click_at, color_at, host, jump_into, move_to, open_orchard, point, text_of }
 
 with test_tabs
@@ -151,4 +151,48 @@ test "the notes and the ribbon describe the eyes that are borrowed" {
   tab.pointer_down()
   tab.pointer_up()
   expect text_of(tab, "#direction") == "S 170°, 4° down"
+}
+
+test "on a phone nothing spills sideways, and a hint brings the picture back into view" {
+  set_time_limit(120s)
+  tab = open_orchard()
+  expect not tab.overflows_horizontally(css("html"))
+  tab.click("Hint")
+  wait(1s)
+  picture = tab.bounding_box(css("#view"))
+  expect picture.y > -1.0 and picture.y + picture.height < 481.0
+}
+
+test "a drag that the album interrupts doesn't go on after it's closed" {
+  set_time_limit(120s)
+  tab = open_orchard()
+  click_at(tab, -34, -15)
+  move_to(tab, 20, 10)
+  tab.pointer_down()
+  wait(1s)
+  tab.pointer_up()
+  tab.press("escape")
+  move_to(tab, -20, 10)
+  expect text_of(tab, "#direction") == "NW 334°, 24° down"
+}
+
+test "the picture changes with the eyes" {
+  set_time_limit(120s)
+  tab = open_orchard()
+  var skies = List<TestColor>()
+  for animal in ["dog", "bee", "snail"] {
+    jump_into(tab, animal)
+    wait(3s)
+    skies.push(color_at(tab, 25, 38))
+  }
+
+  [to_dog, to_bee, to_snail] = skies else panic("there were three jumps")
+  expect to_dog.b > to_dog.g + 20 and (to_dog.r - to_dog.g).abs() < 15
+  expect to_bee.b > to_bee.r > to_bee.g + 15
+  expect to_snail.r == to_snail.g and to_snail.g == to_snail.b and to_snail.r > 100
+}
+
+test "random clicks and keys break nothing" {
+  set_time_limit(240s)
+  open_orchard().run_random_steps(25)
 }

@@ -13,6 +13,17 @@ h1 {
   white-space: nowrap;
 }
 
+h1 small {
+  margin-left: 10px;
+  color: var(--muted-foreground);
+  font: 0.85rem var(--font-sans);
+  letter-spacing: 0;
+}
+
+@media (max-width: 1240px) {
+  h1 small { display: none; }
+}
+
 em { color: var(--gold); }
 
 nav {
@@ -51,7 +62,7 @@ button.animal:hover { border-color: var(--gold); }
 .open-album { justify-self: end; }
 b { color: var(--gold); }
 
-@media (max-width: 860px) {
+@media (max-width: 680px) {
   header { grid-template-columns: 1fr auto; }
   h1 { font-size: 1.25rem; }
   nav { grid-area: 2 / 1 / 3 / 3; }

@@ -15,7 +15,7 @@ pub table icon_of(animal: Animal) -> icons.Drawing {
 
 pub view Bar() {
   <header>
-    <h1>"Borrowed " <em>"Eyes"</em></h1>
+    <h1>"Borrowed " <em>"Eyes"</em> <small>"One orchard, four ways to see it"</small></h1>
     <nav aria-label="Animals">
       for animal in Animal.all { <AnimalButton animal={animal}/> }
     </nav>

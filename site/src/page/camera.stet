@@ -9,8 +9,19 @@ const deepest_level = 8
 // A tile's pixels may be drawn this much larger before the next level is called for.
 const most_stretch = 1.5
 
-// The angles are in degrees, and the size is in the screen's pixels.
-pub data Camera { bearing: F64, elevation: F64, span: F64, width: F64, height: F64 }
+// A picture smaller than this many pixels can afford the detail that a dense screen shows.
+const pixel_budget = 700_000.0
+
+// The angles are in degrees, and the size is in CSS pixels, each of which is `density` real ones
+// wide.
+pub data Camera {
+  bearing: F64,
+  elevation: F64,
+  span: F64,
+  width: F64,
+  height: F64,
+  density: F64 = 1.0,
+}
 
 // At level 0, four columns by two rows cover every direction. Each level after it halves them.
 pub data Tile { level: Int, column: Int, row: Int }
@@ -18,13 +29,14 @@ pub data Tile { level: Int, column: Int, row: Int }
 // A tile, and its edges on the screen.
 pub data Placed { tile: Tile, left: F64, top: F64, right: F64, bottom: F64 }
 
-pub fn Camera.new(gaze: Gaze, width: F64, height: F64) -> Camera {
+pub fn Camera.new(gaze: Gaze, width: F64, height: F64, density: F64 = 1.0) -> Camera {
   Camera {
     bearing: in_degrees(gaze.bearing),
     elevation: in_degrees(gaze.elevation),
     span: in_degrees(gaze.span),
     width,
     height,
+    density,
   }
 }
 
@@ -74,7 +86,8 @@ fn tile_degrees(level: Int) -> F64 { 90.0 / F64(1 << level) }
 
 // The coarsest level that's fine enough for the screen.
 pub fn Camera.level(self) -> Int {
-  finest = @degrees_per_pixel() * most_stretch * tile_pixels
+  detail = max(min((pixel_budget / (@width * @height)).sqrt(), @density), 1.0)
+  finest = @degrees_per_pixel() / detail * most_stretch * tile_pixels
   (tile_degrees(0) / finest).log2().ceil().to_int_clamped(0, deepest_level)
 }
 

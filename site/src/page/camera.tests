@@ -19,6 +19,10 @@ test "looking north takes tiles from both ends of the compass" {
 
   // A pixel is 0.1°. Level 2's are 0.176°, and level 3's are 0.088°.
   expect camera.level() == 3
+
+  // A dense screen gets finer tiles, unless the picture is large.
+  expect Camera { ..camera, density: 2 }.level() == 4
+  expect Camera { ..camera, density: 2, height: 900 }.level() == 3
 }
 
 test "each point of the screen is under a tile that shows its direction" (

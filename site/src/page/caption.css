@@ -21,7 +21,7 @@
   font-size: 0.85rem;
 }
 
-p { margin: 0; }
+p { margin: 0; text-align: center; }
 
 button {
   flex: none;

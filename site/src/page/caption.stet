@@ -14,7 +14,7 @@ pub view Caption() {
 }
 
 fn sentence(focus: Focus?) -> Text {
-  it = focus else return "Drag to look around. Click whatever catches your eye."
+  it = focus else return "Drag to look around. Click what catches your eye."
   if it.verdict != :clear { return words.obstacle(it.verdict, visitor.visit.animal) }
   match it.target {
     :animal(animal) => "You can make out the {animal.name}."

@@ -74,6 +74,7 @@ h3 { margin: 0; font-size: 1.1rem; font-weight: 500; }
   margin: 0;
 }
 
+.checklist svg { margin: 0; }
 .checklist span { font-style: italic; }
 .checklist button { color: var(--gold); }
 .checklist button:hover { text-decoration: underline; }

@@ -14,6 +14,17 @@ pub fn coarse_shots(animal: Animal) -> List<Shot> {
   List.filled_by(8, i => Shot.tile(animal, Tile { level: 0, column: i % 4, row: i / 4 }))
 }
 
+// How large a canvas is on the screen.
+pub data Extent { width: F64 = 0.0, height: F64 = 0.0, density: F64 = 1.0 }
+
+pub fn extent_of(canvas: HTMLCanvasElement) -> Extent {
+  Extent {
+    width: F64(canvas.client_width),
+    height: F64(canvas.client_height),
+    density: min(window.device_pixel_ratio, 2.0),
+  }
+}
+
 // Paints again whenever the subject changes or a new tile comes.
 pub fn keep_painted(canvas: HTMLCanvasElement, subject: fn() -> (Animal, Camera)) {
   loop {
@@ -26,7 +37,7 @@ pub fn keep_painted(canvas: HTMLCanvasElement, subject: fn() -> (Animal, Camera)
 }
 
 fn paint(canvas: HTMLCanvasElement, animal: Animal, camera: Camera) {
-  density = min(window.device_pixel_ratio, 2.0)
+  density = camera.density
   (width, height) = (whole(camera.width * density), whole(camera.height * density))
   if canvas.width != width { canvas.width = width }
   if canvas.height != height { canvas.height = height }
@@ -44,6 +55,18 @@ fn paint(canvas: HTMLCanvasElement, animal: Animal, camera: Camera) {
       pen.draw_image(print, left, top, right - left, bottom - top)
     }
   }
+
+  for pole in [-90.0, 90.0] { fade_out(pen, camera, pole) }
+}
+
+// Straight up and straight down are smeared across the whole picture, so it fades out before them.
+fn fade_out(pen: CanvasRenderingContext2D, camera: Camera, pole: F64) {
+  (start, end) = (camera.y_of(pole * 0.84) * camera.density, camera.y_of(pole) * camera.density)
+  fade = pen.create_linear_gradient(0, start, 0, end)
+  fade.add_color_stop(0, "{night}00")
+  fade.add_color_stop(0.95, night)
+  pen.fill_style = fade
+  pen.fill_rect(0, start, camera.width * camera.density, (end - start) * 1.1)
 }
 
 // Until all of the right level's tiles have come, other levels fill the gaps from underneath.

@@ -7,7 +7,7 @@ import ./panorama
 import ./stage
 import ./visitor
 
-var size = (0.0, 0.0)
+var size = panorama.Extent {}
 
 live animal = visitor.visit.animal
 
@@ -15,8 +15,9 @@ live around = Camera {
   bearing: stage.shown.bearing,
   elevation: -3,
   span: 360,
-  width: @size.0,
-  height: @size.1,
+  width: @size.width,
+  height: @size.height,
+  density: @size.density,
 }
 
 live blind_percent = (360.0 - in_degrees(@animal.field)) / 360.0 * 100.0
@@ -29,7 +30,7 @@ task order_tiles {
 }
 
 fn keep_painted(canvas: HTMLCanvasElement) {
-  ResizeObserver(_ => @size = (F64(canvas.client_width), F64(canvas.client_height))).observe(canvas)
+  ResizeObserver(_ => @size = panorama.extent_of(canvas)).observe(canvas)
   await panorama.keep_painted(canvas, () => (@animal, @around))
 }
 

@@ -8,6 +8,7 @@ import ./caption { Caption }
 import ../rules/gaze { Gaze }
 import ../rules/sight { Sighting, Verdict }
 import ./camera { Camera, shortest_turn }
+import ./collection
 import ./darkroom
 import ./panorama
 import ./visitor
@@ -17,12 +18,12 @@ const turning_time = 110.0
 const settling_time = 420.0
 
 var glide_time = turning_time
-var size = (0.0, 0.0)
+var size = panorama.Extent {}
 var pointers = gestures.Pointers.new()
 var taps = gestures.Taps.new()
 
 // `shown` follows `goal`, a little behind.
-pub live goal = Camera(visitor.visit.gaze, @size.0, @size.1)
+pub live goal = Camera(visitor.visit.gaze, @size.width, @size.height, density: @size.density)
 pub var shown = Camera(visitor.visit.gaze, 0, 0)
 
 live animal = visitor.visit.animal
@@ -51,6 +52,13 @@ task open_eyes {
   @glide_time = turning_time
 }
 
+// A press that was under way when the album opened mustn't turn or jump behind it.
+task let_go {
+  restart on collection.opening
+
+  @pointers = gestures.Pointers.new()
+}
+
 task glide {
   run while @shown != @goal
 
@@ -69,7 +77,7 @@ task glide {
 }
 
 fn keep_painted(canvas: HTMLCanvasElement) {
-  ResizeObserver(_ => @size = (F64(canvas.client_width), F64(canvas.client_height))).observe(canvas)
+  ResizeObserver(_ => @size = panorama.extent_of(canvas)).observe(canvas)
   await panorama.keep_painted(canvas, () => (@animal, @shown))
 }
 

@@ -52,6 +52,7 @@ pub fn face(target: Target) {
   @visit.face(target)
   @refusal = none
   Window.focus("view")
+  Window.scroll_into_view("view")
 }
 
 pub fn take_hint() {
