@@ -12,11 +12,11 @@ import /site/src/rules/target { Target, targets }
 const preamble = """
   // How each target looks from each animal's place. scripts/survey.stet writes this file by measuring
   // the scene, which is too much work for a constant. A test fails if the two no longer agree.
+  import ./angle \{ Bearing }
   import ./animal \{ Animal }
   import ./gaze \{ Elevation }
   import ./sight \{ Extent, Sighting }
   import ./target \{ Target }
-  import ./angle \{ Bearing }
 
   fn seen(at: (Bearing, Elevation), reach: (Extent, Extent), size: Extent, contrasts: [Int; 4]) -> Sighting \{
     Sighting \{ bearing: at.0, elevation: at.1, half_width: reach.0, half_height: reach.1, size, contrasts }

@@ -1,5 +1,6 @@
 import site
 import widgets/dialog
+import widgets/tooltips
 import ./page/album_dialog { AlbumDialog }
 import ./page/bar { Bar }
 import ./page/keys
@@ -17,5 +18,6 @@ view Page() {
     <Notes/>
     <AlbumDialog/>
     <dialog.ConfirmDialog/>
+    <tooltips.Tooltips/>
   </main>
 }

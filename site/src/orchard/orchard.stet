@@ -4,13 +4,13 @@ import ../rules/target { Target }
 import ../scene/scene { Glimpse, Scene }
 import ../scene/space { Ray, heading }
 import ./animals { add_animals }
-import ./farm { add_farm }
 import ./country { add_country }
+import ./farm { add_farm }
 import ./flowers { plant_flowers }
-import ./nooks { add_nooks }
 import ./grass { sow_grass }
 import ./layout { eye_of }
 import ./model { Model }
+import ./nooks { add_nooks }
 import ./trees { plant_trees }
 
 pub fn grow() -> Scene {

@@ -4,7 +4,7 @@ import ../rules/angle { in_degrees }
 import ./camera { Camera }
 import ./darkroom
 import ./panorama
-import ./stage
+import ./viewfinder
 import ./visitor
 
 var size = panorama.Extent {}
@@ -12,7 +12,7 @@ var size = panorama.Extent {}
 live animal = visitor.visit.animal
 
 live around = Camera {
-  bearing: stage.shown.bearing,
+  bearing: viewfinder.shown.bearing,
   elevation: -3,
   span: 360,
   width: @size.width,
@@ -21,7 +21,7 @@ live around = Camera {
 }
 
 live blind_percent = (360.0 - in_degrees(@animal.field)) / 360.0 * 100.0
-live view_percent = stage.shown.width * stage.shown.degrees_per_pixel() / 360.0 * 100.0
+live view_percent = viewfinder.shown.width * viewfinder.shown.degrees_per_pixel() / 360.0 * 100.0
 
 task order_tiles {
   restart on @animal, @size
@@ -40,7 +40,10 @@ pub view Ribbon() {
       id="ribbon"
       role="presentation"
       on.mount={await keep_painted(element)}
-      on.click={visitor.look_through(Camera { ..stage.goal, bearing: @around.bearing_at(event.x) })}
+      on.click={visitor.look_through(Camera {
+        ..viewfinder.goal,
+        bearing: @around.bearing_at(event.x),
+      })}
     ></canvas>
     <div class="blind left" style.width="{@blind_percent / 2.0}%">"blind"</div>
     <div class="blind right" style.width="{@blind_percent / 2.0}%">"blind"</div>

@@ -3,9 +3,9 @@ import ../rules/angle { from_degrees }
 import ../rules/animal { Animal }
 import ../rules/target { Target }
 import ../rules/visit { Visit, can_make_out }
+import ./camera { Camera }
 import ./collection
 import ./words
-import ./camera { Camera }
 
 // This is how long the eyelids take to close, in stage.css.
 const blink_time = 450ms

@@ -2,9 +2,9 @@
 import ../rules/album { Album }
 import ../rules/animal { Animal }
 import ../rules/sight { Verdict }
+import ../rules/survey
 import ../rules/target { Find }
 import ../rules/visit { stepping_stone }
-import ../rules/survey
 
 pub table introduction(animal: Animal) -> Str {
   :pigeon => "You see almost all the way around, in rich color and fine detail. But dark places are black to you."

@@ -1,10 +1,10 @@
 // How each target looks from each animal's place. scripts/survey.stet writes this file by measuring
 // the scene, which is too much work for a constant. A test fails if the two no longer agree.
+import ./angle { Bearing }
 import ./animal { Animal }
 import ./gaze { Elevation }
 import ./sight { Extent, Sighting }
 import ./target { Target }
-import ./angle { Bearing }
 
 fn seen(
   at: (Bearing, Elevation),
