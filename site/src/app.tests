@@ -1,4 +1,4 @@
-import test_tabs { TestColor, css, wait }
+import test_tabs { BrowserTab, TestColor, css, wait }
 import ./steps { click_at, color_at, host, jump_into, move_to, open_orchard, point, text_of }
 
 with test_tabs
@@ -195,4 +195,35 @@ test "the picture changes with the eyes" {
 test "random clicks and keys break nothing" {
   set_time_limit(240s)
   open_orchard().run_random_steps(25)
+}
+
+test "the swatches show that red is green to the dog, and that it has no ultraviolet" {
+  set_time_limit(120s)
+  tab = open_orchard()
+  expect swatch(tab, "Red").contains("rgb(235, 0, 0)")  // 255 ln 10.6 / ln 13
+  jump_into(tab, "dog")
+  expect swatch(tab, "Red").contains("rgb(158, 137, 0)")
+  expect swatch(tab, "Green").contains("rgb(159, 138, 0)")
+  expect swatch(tab, "UV").contains("rgb(0, 0, 0)")
+}
+
+fn swatch(tab: BrowserTab, label: Str) -> Text {
+  position = tab.texts(css(".swatches li")).find(label) else panic("there's no such swatch")
+  tab.attribute(css(".swatches li:nth-child({position + 1}) span"), "style") else ""
+}
+
+test "the outline is drawn around the dog, wherever that is on the screen" {
+  set_time_limit(120s)
+  tab = open_orchard()
+  for _ in 0..2 { tab.press("down") }
+
+  wait(1s)
+  (picture, outline) = (tab.bounding_box(css("#view")), tab.bounding_box(css(".outline")))
+
+  // The view is on 8° and 19° down, and the dog is at 3.8° and 21.9° down.
+  (x, y) = point(tab, -4.2, -2.9)
+  expect (outline.x + outline.width / 2.0 - picture.x).is_near(x, 2)
+  expect (outline.y + outline.height / 2.0 - picture.y).is_near(y, 2)
+  brown = color_at(tab, -5.5, -4)
+  expect brown.r > brown.g > brown.b
 }

@@ -1,6 +1,7 @@
 // What the visitor has discovered.
 import json { Json }
 import ./animal { Animal }
+import ./survey
 import ./target { Find, Target }
 import ./visit { Visit, can_make_out, stepping_stone }
 
@@ -35,6 +36,13 @@ pub fn Album.discover(edit self, visit: Visit, find: Find) -> Bool {
   }
 
   claim if not result { identical(self, old self) }
+
+  // Nothing goes in that was hidden from its finder, or that was only a blur.
+  claim if result {
+    survey.sighting(visit.animal, :find(find)) is some(it)
+      and it.size >= 4 * visit.animal.grain
+      and it.contrast_for(visit.animal) >= 12
+  }
 
   if not visit.makes_out(:find(find)) or @has(find) { return false }
   @entries.push(Entry { find, finder: visit.animal })

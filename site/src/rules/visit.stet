@@ -32,6 +32,12 @@ pub fn can_make_out(animal: Animal, target: Target) -> Bool {
 pub fn Visit.makes_out(self, target: Target) -> Bool {
   claim if result { can_make_out(@animal, target) }
 
+  // Nothing behind the animal is made out.
+  claim if result {
+    survey.sighting(@animal, target) is some(it)
+      and angle.turn_between(@gaze.bearing, it.bearing).abs() < 45 * degree
+  }
+
   survey.sighting(@animal, target) is some(it) and it.is_made_out(@animal, @gaze)
 }
 
