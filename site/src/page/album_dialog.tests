@@ -63,6 +63,12 @@ test "only the bee's picture of the primrose has a bullseye" {
   })
 
   expect marked == ["bee"]
+
+  // The others see the same flower from the bee's place, as a plain yellow.
+  for animal in ["pigeon", "dog"] {
+    petal = portrait_color(tab, animal, 0.5, 0.36)
+    expect petal.r > 200 and petal.g > 170 and petal.b < 110
+  }
 }
 
 test "what the pigeon can't make out isn't discovered, or named" {
