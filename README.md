@@ -49,7 +49,7 @@ results are kept in a table, the *survey*.
 
 - A jump succeeds exactly when the other animal is made out, and a refused one changes nothing.
 - A discovery goes into the album exactly when it's made out and isn't there yet. No album holds a
-  repeat, or something that its finder's eyes couldn't make out. A saved one that does isn't loaded.
+  repeat, or something that its finder's eyes couldn't make out.
 - Nothing hidden, too small, too faint or behind the animal is made out, at any zoom.
 - Every animal can be reached from any other, whichever way you're looking, with at most two
   jumps.
@@ -65,6 +65,7 @@ results are kept in a table, the *survey*.
   receptors make the pictures and the contrasts. Tests check each eye's colors and blur, and read
   pixels back from the page.
 - Exactly how near the middle a thing has to be, and which of two overlapping things is chosen.
+- That a saved album which breaks those rules isn't loaded.
 - That the hints lead to a full album.
 - The page itself: that its gestures, keys and buttons call those rules, and what it says and draws.
 

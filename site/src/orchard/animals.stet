@@ -100,7 +100,7 @@ fn bee() -> Model {
 }
 
 fn snail() -> Model {
-  skin = Paint { ..glossy(0xd08848), openness: 1.5 }
+  skin = Paint { color: color(0xd08848, ultraviolet: 0.35), openness: 1.5, is_glossy: true }
   var snail = Model()
   snail.add(skin, oval(vec(0, 0.004, -0.005), vec(0.014, 0.01, 0.062)))
   snail.add(skin, spindle(vec(0, 0, 0.022), vec(0, 0.032, 0.06), 0.0105))
@@ -112,7 +112,7 @@ fn snail() -> Model {
     (turn, size) = (F64(step) * 0.17, (F64(step) * -0.022).exp())
     around = vec(0, -turn.cos(), -turn.sin()) * (0.022 * size)
     shell = Paint {
-      color: color(0xe86c38).mix(color(0xc04428), F64(step % 2) / 3.0),
+      color: color(0xe86c38, ultraviolet: 0.35).mix(color(0xc04428), F64(step % 2) / 3.0),
       openness: 1.75,
       is_glossy: true,
     }

@@ -25,7 +25,7 @@ fn seen(
 // It's none if the target is hidden from where the animal is.
 pub table sighting(viewer: Animal, target: Target) -> Sighting? {
   :pigeon | :animal(:dog)     => seen((3831, -21883), (3724, 5728), 7788, [33, 33, 16, 15])
-  :pigeon | :animal(:snail)   => seen((27443, -30111), (789, 800), 1141, [67, 9, 21, 4])
+  :pigeon | :animal(:snail)   => seen((27443, -30111), (789, 800), 1141, [67, 54, 21, 4])
   :pigeon | :find(:windfalls) => seen((333734, -23936), (3245, 1858), 3268, [60, 36, 9, 17])
   :pigeon | :find(:ladybird)  => seen((37468, -100), (473, 319), 752, [68, 68, 32, 36])
   :pigeon | :find(:buzzard)   => seen((356000, 16942), (708, 318), 649, [45, 51, 33, 19])
@@ -35,7 +35,7 @@ pub table sighting(viewer: Animal, target: Target) -> Sighting? {
   :pigeon | :find(:ball)      => seen((11768, -16797), (954, 914), 1791, [70, 70, 55, 10])
   :pigeon | :find(:eggs)      => seen((27791, -28907), (807, 498), 1070, [3, 3, 15, 35])
   :bee    | :animal(:dog)     => seen((308259, -5351), (12328, 23718), 29770, [38, 38, 27, 20])
-  :bee    | :animal(:snail)   => seen((151959, -35050), (7244, 3147), 7076, [35, 16, 10, 8])
+  :bee    | :animal(:snail)   => seen((151959, -35050), (7244, 3147), 7076, [35, 38, 10, 8])
   :bee    | :find(:windfalls) => seen((279582, -8108), (4993, 1483), 3904, [43, 42, 8, 20])
   :bee    | :find(:buzzard)   => seen((354548, 19174), (747, 346), 682, [46, 53, 34, 20])
   :bee    | :find(:bullseye)  => seen((52103, -13850), (9870, 9239), 18195, [1, 85, 0, 0])
@@ -47,7 +47,7 @@ pub table sighting(viewer: Animal, target: Target) -> Sighting? {
   :bee    | :find(:toad)      => seen((126410, -25835), (4394, 5398), 7866, [1, 1, 6, 24])
   :dog    | :animal(:pigeon)  => seen((187745, 15710), (2183, 2393), 3445, [57, 88, 43, 26])
   :dog    | :animal(:bee)     => seen((123169, -14077), (2066, 1526), 2480, [54, 54, 46, 18])
-  :dog    | :animal(:snail)   => seen((132569, -23239), (2582, 1455), 2935, [35, 18, 6, 8])
+  :dog    | :animal(:snail)   => seen((132569, -23239), (2582, 1455), 2935, [35, 37, 6, 8])
   :dog    | :find(:windfalls) => seen((270926, -16657), (7169, 2623), 6113, [42, 41, 7, 20])
   :dog    | :find(:buzzard)   => seen((355319, 19121), (755, 364), 690, [47, 54, 35, 20])
   :dog    | :find(:bullseye)  => seen((113283, -15463), (979, 1532), 2181, [1, 85, 0, 0])
