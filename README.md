@@ -27,12 +27,16 @@ from where the finder was, so only the eyes differ.
 
 ## The eyes
 
-| | Field of view | One cell | Receptors | In the dark |
-|-|-|-|-|-|
-| Pigeon | 320° | 0.04° | blue, green, red | poor |
-| Bee | 280° | 1° | ultraviolet, blue, green | poor |
-| Dog | 240° | 0.2° | blue, and one for both green and red | good |
-| Snail | 140° | 2° | one, for blue and green | best |
+| | Field of view | Closest zoom | One cell | Receptors | In the dark |
+|-|-|-|-|-|-|
+| Pigeon | 320° | 8° | 0.04° | blue, green, red | poor |
+| Bee | 280° | 40° | 1° | ultraviolet, blue, green | poor |
+| Dog | 240° | 20° | 0.2° | blue, and one for both green and red | good |
+| Snail | 140° | 60° | 2° | one, for blue and green | best |
+
+The *view* is the angle along the picture's longer side, and goes from the closest zoom to the field
+of view. Every animal can turn all the way around, and aim the middle of the view up to 70° above or
+below the horizon.
 
 These are simplified, and are not measurements. A real pigeon has a fourth receptor, which reaches
 into the near ultraviolet, and a real snail sees even less than this one. The bee's colors are
@@ -45,17 +49,23 @@ at least a fiftieth of the view across, and at least 12% different from its back
 eye's receptors. Its size and contrast are measured by tracing rays through the scene, and the
 results are kept in a table, the *survey*.
 
+*Near the middle* goes by the box around the part of the thing that shows. The middle of the view
+has to be in that box, or outside it by at most a fiftieth of the view, both across and up or down.
+That margin is 2° in a view of 100°, and never more than 6.4°.
+
 **Proved,** taking the survey as given:
 
 - A jump succeeds exactly when the other animal is made out, and a refused one changes nothing.
 - A discovery goes into the album exactly when it's made out and isn't there yet. No album holds a
   repeat, or something that its finder's eyes couldn't make out.
-- Nothing hidden, too small, too faint or behind the animal is made out, at any zoom.
+- A thing is made out exactly when the rule above says so, with those numbers. So nothing hidden, too
+  small or too faint is, at any zoom, and nor is anything whose center is 30° or more from the middle
+  of the view, across or up or down.
 - Every animal can be reached from any other, whichever way you're looking, with at most two
   jumps.
 - Each of the twelve things can be made out by some animal, and each animal has one that no other
   can make out from its own place.
-- The zoom never goes wider than the animal's field of view.
+- Turning and zooming go where they're asked to, and stop exactly at the limits above.
 
 **Only tested:**
 
@@ -64,7 +74,7 @@ results are kept in a table, the *survey*.
   function builds the orchard, the tracer is never told what kind of eye is looking, and the same
   receptors make the pictures and the contrasts. Tests check each eye's colors and blur, and read
   pixels back from the page.
-- Exactly how near the middle a thing has to be, and which of two overlapping things is chosen.
+- Which of two overlapping things is chosen.
 - That a saved album which breaks those rules isn't loaded.
 - That the hints lead to a full album.
 - The page itself: that its gestures, keys and buttons call those rules, and what it says and draws.

@@ -17,6 +17,11 @@ pub fn Gaze.suits(self, animal: Animal) -> Bool { animal.closest <= @span <= ani
 pub fn nearest(animal: Animal, bearing: Int, elevation: Int, span: Int) -> Gaze {
   claim result.suits(animal)
 
+  // It turns all the way around, and stops only at its limits.
+  claim result.bearing == bearing.floor_mod(360 * degree)
+  claim result.elevation == min(max(elevation, -70 * degree), 70 * degree)
+  claim result.span == min(max(span, animal.closest), animal.field)
+
   Gaze {
     bearing: angle.bearing(bearing),
     elevation: elevation.clamp(-steepest, steepest),
@@ -27,6 +32,15 @@ pub fn nearest(animal: Animal, bearing: Int, elevation: Int, span: Int) -> Gaze 
 // How far a direction is from the middle of the view, either across or up, whichever is more.
 pub fn Gaze.offset_to(self, bearing: Bearing, elevation: Elevation) -> Int {
   max(turn_between(@bearing, bearing).abs(), (elevation - @elevation).abs())
+}
+
+// The limits that README.md gives, written out again so that a slip in the table is noticed.
+pub proof fn each_animal_has_its_limits(gaze: Gaze) {
+  claim -70 * degree <= gaze.elevation <= 70 * degree
+  claim gaze.suits(:pigeon) == (8 * degree <= gaze.span <= 320 * degree)
+  claim gaze.suits(:bee) == (40 * degree <= gaze.span <= 280 * degree)
+  claim gaze.suits(:dog) == (20 * degree <= gaze.span <= 240 * degree)
+  claim gaze.suits(:snail) == (60 * degree <= gaze.span <= 140 * degree)
 }
 
 expect nearest(:dog, -degree, 90 * degree, full_turn)

@@ -31,6 +31,10 @@ pub type Verdict = too_small | too_faint | needs_zoom | clear
 
 // What these eyes make of it at their best, with as much zoom as it takes.
 pub fn Sighting.verdict_at_best(self, animal: Animal) -> Verdict {
+  claim (result == :clear) == (is_large(self, animal) and is_distinct(self, animal))
+  claim (result == :too_small) == not is_large(self, animal)
+  claim result != :needs_zoom
+
   if @size < least_cells * animal.grain { return :too_small }
   if @contrast_for(animal) < least_contrast { return :too_faint }
   :clear
@@ -43,12 +47,16 @@ pub fn Sighting.verdict(self, animal: Animal, gaze: Gaze) -> Verdict {
 
 // The middle of the view has to be on the thing, give or take a fingertip.
 pub fn Sighting.is_aimed_at(self, gaze: Gaze) -> Bool {
+  claim result == is_near_the_middle(self, gaze)
+
   slack = gaze.span / 50
   turn_between(gaze.bearing, @bearing).abs() <= @half_width + slack
     and (gaze.elevation - @elevation).abs() <= @half_height + slack
 }
 
 pub fn Sighting.is_made_out(self, animal: Animal, gaze: Gaze) -> Bool {
+  claim result == meets_the_rule(self, animal, gaze)
+
   // Whatever the zoom, nothing is made out that the eye's cells are too coarse for, that fades into
   // its background, or that's a mere speck on the screen.
   claim if result {
@@ -66,4 +74,38 @@ pub fn Sighting.framed_for(self, animal: Animal) -> Gaze {
   claim @is_made_out(animal, result) == (@verdict_at_best(animal) == :clear)
 
   gaze.nearest(animal, @bearing, @elevation, @size * 10)
+}
+
+// The rule as README.md gives it, for the claims. It shares no number or helper with the code
+// above, so that one slip can't change both.
+pub spec fn meets_the_rule(it: Sighting, animal: Animal, gaze: Gaze) -> Bool {
+  is_near_the_middle(it, gaze)
+    and is_large(it, animal)
+    and is_distinct(it, animal)
+    and 50 * it.size >= gaze.span
+}
+
+spec fn is_near_the_middle(it: Sighting, gaze: Gaze) -> Bool {
+  apart = (gaze.bearing - it.bearing).abs()
+  beside = min(apart, 360_000 - apart) - it.half_width
+  above_or_below = (gaze.elevation - it.elevation).abs() - it.half_height
+  50 * beside <= gaze.span and 50 * above_or_below <= gaze.span
+}
+
+spec fn is_large(it: Sighting, animal: Animal) -> Bool {
+  match animal {
+    :pigeon => it.size >= 4 * 40
+    :bee => it.size >= 4 * 1000
+    :dog => it.size >= 4 * 200
+    :snail => it.size >= 4 * 2000
+  }
+}
+
+spec fn is_distinct(it: Sighting, animal: Animal) -> Bool {
+  match animal {
+    :pigeon => it.contrasts[0] >= 12
+    :bee => it.contrasts[1] >= 12
+    :dog => it.contrasts[2] >= 12
+    :snail => it.contrasts[3] >= 12
+  }
 }

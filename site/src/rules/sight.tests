@@ -36,3 +36,10 @@ test "a thing has to be near the middle of the view, even across north" {
   expect not thing(4000, 50).is_made_out(:dog, Gaze { ..facing(1000, 50_000), elevation: 5001 })
   expect not thing(4000, 50).is_made_out(:dog, facing(181_000, 200_000))
 }
+
+test "the same margin holds to the right of a thing, and below it" {
+  expect thing(4000, 50).is_made_out(:dog, facing(4000, 50_000))
+  expect not thing(4000, 50).is_made_out(:dog, facing(4001, 50_000))
+  expect thing(4000, 50).is_made_out(:dog, Gaze { ..facing(1000, 50_000), elevation: -5000 })
+  expect not thing(4000, 50).is_made_out(:dog, Gaze { ..facing(1000, 50_000), elevation: -5001 })
+}

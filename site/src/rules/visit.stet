@@ -2,7 +2,7 @@
 import ./angle { degree }
 import ./animal { Animal }
 import ./gaze { Gaze }
-import ./sight { Sighting, Verdict }
+import ./sight { Sighting, Verdict, meets_the_rule }
 import ./survey
 import ./target { Target, targets }
 
@@ -30,12 +30,15 @@ pub fn can_make_out(animal: Animal, target: Target) -> Bool {
 
 // Whether the visitor makes the target out, just as she's looking now.
 pub fn Visit.makes_out(self, target: Target) -> Bool {
+  claim result
+    == (survey.sighting(@animal, target) is some(it) and meets_the_rule(it, @animal, @gaze))
   claim if result { can_make_out(@animal, target) }
 
-  // Nothing behind the animal is made out.
+  // Nothing is made out that's behind the animal, or far above or below where it's looking.
   claim if result {
     survey.sighting(@animal, target) is some(it)
-      and angle.turn_between(@gaze.bearing, it.bearing).abs() < 45 * degree
+      and angle.turn_between(@gaze.bearing, it.bearing).abs() < 30 * degree
+      and (@gaze.elevation - it.elevation).abs() < 30 * degree
   }
 
   survey.sighting(@animal, target) is some(it) and it.is_made_out(@animal, @gaze)
@@ -44,6 +47,7 @@ pub fn Visit.makes_out(self, target: Target) -> Bool {
 // Turns and zooms, as far as this animal can.
 pub fn Visit.look(edit self, bearing: Int, elevation: Int, span: Int) {
   claim @animal == old @animal
+  claim @gaze == gaze.nearest(@animal, bearing, elevation, span)
 
   @gaze = gaze.nearest(@animal, bearing, elevation, span)
 }
