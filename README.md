@@ -65,6 +65,8 @@ That margin is 2° in a view of 100°, and never more than 6.4°.
   jumps.
 - Each of the twelve things can be made out by some animal, and each animal has one that no other
   can make out from its own place.
+- The rules give a thing to outline only when it's made out. Facing a thing that can be made out
+  always picks that thing, whatever else overlaps it.
 - Turning and zooming go where they're asked to, and stop exactly at the limits above.
 
 **Only tested:**

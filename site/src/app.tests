@@ -227,3 +227,27 @@ test "the outline is drawn around the dog, wherever that is on the screen" {
   brown = color_at(tab, -5.5, -4)
   expect brown.r > brown.g > brown.b
 }
+
+// What the page says of the thing in the middle, the button that it offers, and the outlines drawn.
+fn clues(tab: BrowserTab) -> (Text, Text, Int) {
+  (text_of(tab, "#caption"), text_of(tab, ".caption button"), tab.count(css(".stage .outline")))
+}
+
+test "nothing is outlined or named until it's made out" {
+  set_time_limit(120s)
+  tab = open_orchard()
+  click_at(tab, 4, 13.4)  // The owl.
+  wait(1s)
+  expect clues(tab) == ("Something is here, but to a pigeon it melts into the background.", "", 0)
+  click_at(tab, 25.5, -4.5)  // The ladybird.
+  expect clues(tab) == ("There's a speck here. What could it be?", "Look closer", 0)
+  tab.click("Look closer")
+  expect clues(tab) == ("You've spotted something.", "Add to album", 1)
+
+  jump_into(tab, "snail")
+  wait(3s)
+  click_at(tab, -20, -3)  // The hedgehog.
+  expect clues(tab) == ("Something is here, but it's too small for a snail's eyes.", "", 0)
+  tab.click("Look for the dog")
+  expect clues(tab) == ("You can make out the dog.", "Borrow its eyes", 1)
+}

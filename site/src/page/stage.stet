@@ -65,7 +65,7 @@ pub view Stage() {
     ></canvas>
     <p id="direction">{direction(@gaze)}</p>
     <div class="reticle"></div>
-    if visitor.focus is some(it) and it.verdict == :clear { <Outline around={it.sighting}/> }
+    if visitor.visit.outlined() is some(it) { <Outline around={it}/> }
     <div class="eyelids" class.is-shut={visitor.jump.running}></div>
     <Caption/>
     <div class="zoom">

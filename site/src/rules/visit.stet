@@ -57,6 +57,9 @@ pub fn Visit.face(edit self, target: Target) {
   claim @animal == old @animal
   claim @makes_out(target) == can_make_out(@animal, target)
 
+  // The page acts on the focus, so nothing else may stand in the way.
+  claim if can_make_out(@animal, target) { @focus()?.target == target }
+
   if survey.sighting(@animal, target) is some(it) { @gaze = it.framed_for(@animal) }
 }
 
@@ -79,14 +82,41 @@ pub fn Visit.jump(edit self, to: Animal) -> Bool {
 // Where several things overlap, one that the eyes are good enough for comes before one that they
 // aren't, and then the nearest to the middle wins.
 pub fn Visit.focus(self) -> Focus? {
-  targets
-    .filter_map(target => @focus_on(target))
-    .min_by(
-      it => (
-        not can_make_out(@animal, it.target),
-        @gaze.offset_to(it.sighting.bearing, it.sighting.elevation),
-      )
+  claim if result is some(it) {
+    survey.sighting(@animal, it.target) == it.sighting
+      and it.sighting.is_aimed_at(@gaze)
+      and (it.verdict == :clear) == @makes_out(it.target)
+      and (it.verdict is :clear | :needs_zoom) == can_make_out(@animal, it.target)
+  }
+
+  // What she makes out is never passed over for something that her eyes aren't good enough for.
+  claim every target: Target {
+    if @makes_out(target) { result is some(it) and can_make_out(@animal, it.target) }
+  }
+
+  aimed_at = targets.filter_map(target => @focus_on(target))
+  prove every target: Target { targets.has(target) }
+  prove every target: Target {
+    if @focus_on(target) is some(it) { aimed_at.has(it) }
+  }
+
+  aimed_at.min_by(
+    it => (
+      not can_make_out(@animal, it.target),
+      @gaze.offset_to(it.sighting.bearing, it.sighting.elevation),
     )
+  )
+}
+
+// What to draw an outline around. One around anything that she can't make out would give it away.
+pub fn Visit.outlined(self) -> Sighting? {
+  claim (result is not none) == (@focus() is some(it) and @makes_out(it.target))
+  claim if result is some(sighting) {
+    @focus()?.sighting == sighting and meets_the_rule(sighting, @animal, @gaze)
+  }
+
+  it = try @focus()
+  if it.verdict == :clear { it.sighting } else { none }
 }
 
 fn Visit.focus_on(self, target: Target) -> Focus? {

@@ -35,6 +35,19 @@ test "whatever can be made out gets the focus when it's faced" {
   if can_make_out(animal, target) { expect visit.focus()?.target == target }
 }
 
+test "of two things that overlap, the nearer gets the focus, unless the eyes aren't good enough" {
+  // The widest view has both the dog and the ball within its margin.
+  var visit = Visit()
+  visit.look(5000, -20_000, 320_000)
+  expect visit.focus()?.target == Target.animal(:dog)
+  visit.look(10_000, -17_000, 320_000)
+  expect visit.focus()?.target == Target.find(:ball)
+
+  // The eggs are right in the middle, but they're too faint for the pigeon.
+  visit.look(27_791, -28_907, 40_000)
+  expect visit.focus()?.target == Target.animal(:snail)
+}
+
 test "nothing is in focus on arriving, so a second press can't jump again" (animal: Animal) {
   expect as_animal(animal).focus() is none
 }
