@@ -56,6 +56,8 @@ That margin is 2° in a view of 100°, and never more than 6.4°.
 **Proved,** taking the survey as given:
 
 - A jump succeeds exactly when the other animal is made out, and a refused one changes nothing.
+- No other change to the visit moves you into another animal. The compiler checks that only one small
+  file, whereabouts.stet, can make a visit or jump.
 - A discovery goes into the album exactly when it's made out and isn't there yet. No album holds a
   repeat, or something that its finder's eyes couldn't make out.
 - A thing is made out exactly when the rule above says so, with those numbers. So nothing hidden, too

@@ -7,8 +7,13 @@ import ./page/keys
 import ./page/notes { Notes }
 import ./page/ribbon { Ribbon }
 import ./page/stage { Stage }
+import ./page/whereabouts
+import ./rules/visit { Visit }
 
 const config = site.Config { base: "./", wasm: ["site/src/page/studio"] }
+
+// No handler or task makes a new visit, which would be a way into the pigeon without a jump.
+claim never uses Visit.new except [whereabouts.arrival]
 
 view Page() {
   <main class="app dark" on.keydown={keys.press(event)}>

@@ -134,6 +134,30 @@ test "pressing again or turning away in the middle of a blink makes just the one
   expect host(tab) == "Dog" and text_of(tab, "#direction") == "E 80°, 4° down"
 }
 
+test "nothing but a jump takes the visitor out of the bee, which can't make out the pigeon" {
+  set_time_limit(120s)
+  tab = open_orchard()
+  jump_into(tab, "dog")
+  jump_into(tab, "bee")
+  always(
+    () => host(tab) == "Bee",
+    () => {
+      for key in ["left", "right", "up", "down", "+", "-", "enter", "h", "enter"] { tab.press(key) }
+
+      wait(1s)
+      for label in ["Keep looking", "Open the album", "Start a new album", "Empty it"] {
+        tab.click(label)
+      }
+
+      tab.press("escape")
+      for animal in ["snail", "dog", "pigeon"] { tab.click("Look for the {animal}") }
+
+      tab.click(css("#ribbon"))
+      wait(1s)
+    },
+  )
+}
+
 test "the notes and the ribbon describe the eyes that are borrowed" {
   set_time_limit(120s)
   tab = open_orchard()

@@ -4,8 +4,8 @@ import widgets/dialog
 import ../rules/album { Album, Entry }
 import ../rules/animal { Animal }
 import ../rules/target { Find }
-import ../rules/visit { Visit }
 import ./darkroom { Shot }
+import ./whereabouts
 
 // The view gets this long to come to rest on a discovery before the album covers it.
 const pause = 500ms
@@ -35,7 +35,8 @@ pub fn open(part: Opening) {
   @opening = part
 }
 
-pub fn discover(visit: Visit, find: Find) {
+pub fn discover(find: Find) {
+  visit = whereabouts.visit
   @saved.change(it => _ = it.discover(visit, find))
   if @saved.value.has(find) { reveal_soon(find) }
 }

@@ -11,6 +11,7 @@ import ./collection
 import ./darkroom
 import ./viewfinder
 import ./visitor
+import ./whereabouts
 
 var pointers = gestures.Pointers.new()
 var taps = gestures.Taps.new()
@@ -66,7 +67,7 @@ pub view Stage() {
     <p id="direction">{direction(@gaze)}</p>
     <div class="reticle"></div>
     if visitor.visit.outlined() is some(it) { <Outline around={it}/> }
-    <div class="eyelids" class.is-shut={visitor.jump.running}></div>
+    <div class="eyelids" class.is-shut={whereabouts.jump.running}></div>
     <Caption/>
     <div class="zoom">
       <button

@@ -1,16 +1,14 @@
-// The visitor's state, and the things that she can do.
+// The things that the visitor can do.
 import ../rules/angle { from_degrees }
 import ../rules/animal { Animal }
 import ../rules/target { Target }
-import ../rules/visit { Visit, can_make_out }
+import ../rules/visit { can_make_out }
 import ./camera { Camera }
 import ./collection
+import ./whereabouts
 import ./words
 
-// This is how long the eyelids take to close, in stage.css.
-const blink_time = 450ms
-
-pub var visit = Visit()
+pub live visit = whereabouts.visit
 pub live focus = @visit.focus()
 
 // Why the last thing that she asked for was refused. It's shown until she moves.
@@ -23,7 +21,7 @@ task forget_refusal {
 }
 
 pub fn look_through(camera: Camera) {
-  @visit.look(
+  whereabouts.look(
     from_degrees(camera.bearing),
     from_degrees(camera.elevation),
     from_degrees(camera.span),
@@ -33,7 +31,7 @@ pub fn look_through(camera: Camera) {
 // Each step is a twentieth of the view.
 pub fn turn(right: Int, up: Int) {
   gaze = @visit.gaze
-  @visit.look(
+  whereabouts.look(
     gaze.bearing + right * gaze.span / 20,
     gaze.elevation + up * gaze.span / 20,
     gaze.span,
@@ -44,12 +42,12 @@ pub fn zoom_in() { zoom_to(@visit.gaze.span * 2 / 3) }
 pub fn zoom_out() { zoom_to(@visit.gaze.span * 3 / 2) }
 
 fn zoom_to(span: Int) {
-  @visit.look(@visit.gaze.bearing, @visit.gaze.elevation, span)
+  whereabouts.look(@visit.gaze.bearing, @visit.gaze.elevation, span)
 }
 
 // Turns to a target, and leaves the keyboard on the picture, where Enter takes the next step.
 pub fn face(target: Target) {
-  @visit.face(target)
+  whereabouts.face(target)
   @refusal = none
   Window.focus("view")
   Window.scroll_into_view("view")
@@ -70,12 +68,12 @@ pub fn look_for(animal: Animal) {
 // Does whatever the thing in the middle of the view invites.
 pub fn act() {
   it = @focus else return
-  if jump.running { return }
+  if whereabouts.jump.running { return }
   match (it.verdict, it.target) {
     (:needs_zoom, target) => face(target)
-    (:clear, :animal(animal)) => jump(animal)
+    (:clear, :animal(animal)) => whereabouts.jump(animal)
     (:clear, :find(find)) if collection.album.has(find) => collection.open(:one(find))
-    (:clear, :find(find)) => collection.discover(@visit, find)
+    (:clear, :find(find)) => collection.discover(find)
     else => {}
   }
 }
@@ -85,15 +83,4 @@ pub fn act_on_click() {
   it = @focus else return
   is_known = it.target is :find(find) and collection.album.has(find)
   if it.verdict == :clear and not is_known { act() }
-}
-
-// The jump is judged at once, and takes effect while the eyes are shut.
-pub action jump(to: Animal) {
-  skip if running
-
-  var after = @visit
-  if not after.jump(to) { return }
-  await sleep(blink_time)
-  @visit = after
-  Window.focus("view")
 }

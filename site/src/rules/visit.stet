@@ -6,9 +6,13 @@ import ./sight { Sighting, Verdict, meets_the_rule }
 import ./survey
 import ./target { Target, targets }
 
-// Other files can't write `animal`, so `jump` is the only way into another one.
+// Other files can't write `animal`, and package.stet says which may make a Visit.
 pub type Visit { pub readonly animal: Animal, pub readonly gaze: Gaze }
   claim @gaze.suits(@animal)
+  // No method, even one that's added later, moves her into an animal that she wasn't making out.
+  claim every method {
+    @animal == old @animal or (old self).makes_out(:animal(@animal))
+  }
 
 // What's in the middle of the view, and what the visitor's eyes make of it.
 pub data Focus { target: Target, sighting: Sighting, verdict: Verdict }
@@ -126,7 +130,7 @@ fn Visit.focus_on(self, target: Target) -> Focus? {
 }
 
 // The visit after turning to an animal, and trying to jump into it.
-pub fn Visit.after_jump(self, to: Animal) -> Visit {
+fn Visit.after_jump(self, to: Animal) -> Visit {
   claim result.animal == if can_make_out(@animal, :animal(to)) { to } else { @animal }
 
   var visit = self
