@@ -59,7 +59,9 @@ That margin is 2° in a view of 100°, and never more than 6.4°.
 - No other change to the visit moves you into another animal. The compiler checks that only one small
   file, whereabouts.stet, can make a visit or jump.
 - A discovery goes into the album exactly when it's made out and isn't there yet. No album holds a
-  repeat, or something that its finder's eyes couldn't make out.
+  repeat, or something that its finder's eyes couldn't make out. No method of the album loses or
+  alters an entry, and the compiler checks that the page saves it in just two places: a discovery,
+  and "Start a new album".
 - A thing is made out exactly when the rule above says so, with those numbers. So nothing hidden, too
   small or too faint is, at any zoom, and nor is anything whose center is 30° or more from the middle
   of the view, across or up or down.

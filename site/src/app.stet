@@ -3,17 +3,23 @@ import widgets/dialog
 import widgets/tooltips
 import ./page/album_dialog { AlbumDialog }
 import ./page/bar { Bar }
+import ./page/collection
 import ./page/keys
 import ./page/notes { Notes }
 import ./page/ribbon { Ribbon }
 import ./page/stage { Stage }
 import ./page/whereabouts
+import ./rules/album { Album }
 import ./rules/visit { Visit }
 
 const config = site.Config { base: "./", wasm: ["site/src/page/studio"] }
 
 // No handler or task makes a new visit, which would be a way into the pigeon without a jump.
 claim never uses Visit.new except [whereabouts.arrival]
+
+// The saved album changes in just two ways: by a discovery, and by her asking to empty it.
+claim never uses Storage.set except [collection.discover, collection.ask_to_empty]
+claim never uses Album.new except [collection.saved, collection.ask_to_empty]
 
 view Page() {
   <main class="app dark" on.keydown={keys.press(event)}>

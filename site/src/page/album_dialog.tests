@@ -92,6 +92,35 @@ test "a discovery made in another tab is kept along with this one's" {
   expect text_of(tab, "dialog h3") == "Windfall apples|A toad"
 }
 
+test "a saved album that breaks the rules isn't shown, and a new one can be begun" {
+  set_time_limit(120s)
+  tab = open_orchard()
+  tab.store(:local, "album", `{"entries":[{"find":"toad","finder":"snail"}]}`)
+  expect text_of(tab, "#count") == "1/12"
+  tab.store(:local, "album", `{"entries":[{"find":"toad","finder":"pigeon"}]}`)
+  tab.reload()
+  wait(3s)
+  expect text_of(tab, "#count") == "0/12"
+  click_at(tab, -34, -15)
+  expect tab.stored(:local, "album") == `{"entries":[{"find":"windfalls","finder":"pigeon"}]}`
+}
+
+test "a discovery is credited to the animal that she's in, and nothing is saved before it" {
+  set_time_limit(120s)
+  tab = open_orchard()
+  jump_into(tab, "dog")
+  wait(3s)
+
+  // The pigeon would make out the ball too. It's at 21° and 15° down, and she's facing 80°.
+  click_at(tab, -40, 10)
+  wait(1s)
+  expect tab.stored(:local, "album") is none
+  click_at(tab, -19, -21)
+  wait(1s)
+  expect tab.stored(:local, "album") == `{"entries":[{"find":"ball","finder":"dog"}]}`
+  expect text_of(tab, "dialog small") == "Found by the dog, and seen here from where it was"
+}
+
 test "a discovery is still shown when the browser has no room to save it" {
   set_time_limit(120s)
   tab = open_orchard()

@@ -15,6 +15,10 @@ pub type Album { pub readonly entries: List<Entry> = [] }
   claim every later in 0..@entries.size {
     every earlier in 0..later { @entries[earlier].find != @entries[later].find }
   }
+  // No method, even one that's added later, loses a discovery or changes who made it.
+  claim every method {
+    @entries.size >= old @entries.size and @entries[..old @entries.size] == old @entries
+  }
 
 pub Album is Json
 

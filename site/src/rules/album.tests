@@ -43,3 +43,10 @@ test "a saved album can't hold a discovery that its finder couldn't have made" {
   expect json.try_decode<Album>(`{"entries":[{"find":"bullseye","finder":"bee"}]}`) is not none
   expect json.try_decode<Album>(`{"entries":[{"find":"bullseye","finder":"dog"}]}`) is none
 }
+
+test "a saved album can't hold a repeat, even from another finder" {
+  (first, again) = (`{"find":"ball","finder":"pigeon"}`, `{"find":"ball","finder":"dog"}`)
+  other = `{"find":"owl","finder":"dog"}`
+  expect json.try_decode<Album>("\{\"entries\":[{other},{again}]}") is not none
+  expect json.try_decode<Album>("\{\"entries\":[{first},{other},{again}]}") is none
+}
