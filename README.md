@@ -71,6 +71,10 @@ That margin is 2° in a view of 100°, and never more than 6.4°.
   can make out from its own place.
 - The rules give a thing to outline only when it's made out. Facing a thing that can be made out
   always picks that thing, whatever else overlaps it.
+- Every ray of an animal's picture starts at that animal's eye, which is where the survey is measured
+  from, and is colored by its receptors. An album picture is traced from the finder's eye, and colored
+  by the receptors that it was ordered for. All are traced in one scene, with nothing left out but the
+  body of the animal whose place it is.
 - Turning and zooming go where they're asked to, and stop exactly at the limits above.
 
 **Only tested:**

@@ -7,4 +7,8 @@ limits site
   // Any module can copy the visit, so this keeps the others from making up one in another animal.
   only site/src/page/whereabouts may use site/src/rules/visit.Visit.new, site/src/rules/visit.Visit.jump
 
+  // There's one scene. The pictures and the survey both get it from orchard.grow.
+  only site/src/orchard/model may use site/src/scene/scene.Scene.new
+  only site/src/orchard/orchard may use site/src/orchard/model.Model.into_scene
+
 ui site/

@@ -21,6 +21,11 @@ data Grid { samples: List<Sample>, step: F64 }
 
 // How the target looks from where an animal is, or none if no part of it shows.
 pub fn measure(scene: Scene, from: Animal, target: Target) -> Sighting? {
+  // It's measured from the same eye, and in the same scene, as studio.stet claims of the pictures.
+  claim before Scene.glimpse(traced, ray, host, _) {
+    host == from and identical(ray.from, eye_of(from)) and identical(traced, scene)
+  }
+
   if target == Target.animal(from) { return none }
   Grid { samples, step } = sample(scene, from, target)
   (bearings, elevations) = (samples.map(it => it.bearing), samples.map(it => it.elevation))

@@ -20,6 +20,22 @@ test "each animal sees from where its body is" {
   }
 }
 
+test "a ray brings the same light to every animal, unless it meets that animal's own body" {
+  scene = grow()
+  for bearing in 0..120 {
+    for elevation in -20..10 {
+      ray = Ray {
+        from: space.vec(0, 1.2, -2),
+        toward: heading(F64(bearing * 3), F64(elevation * 3)),
+      }
+
+      glimpses = Animal.all.map(host => scene.glimpse(ray, host))
+      if glimpses.any(it => it.target is some(:animal(_))) { continue }
+      expect glimpses.all(it => it == glimpses[0])
+    }
+  }
+}
+
 // If this fails after a change to the scene or an eye, run scripts/survey.stet.
 test "the survey that the rules go by is what the scene measures" {
   set_time_limit(120s)

@@ -4,7 +4,8 @@ import widgets/dialog
 import ../rules/album { Album, Entry }
 import ../rules/animal { Animal }
 import ../rules/target { Find }
-import ./darkroom { Shot }
+import ./darkroom
+import ./shot { Shot }
 import ./whereabouts
 
 // The view gets this long to come to rest on a discovery before the album covers it.

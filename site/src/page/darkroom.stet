@@ -1,23 +1,14 @@
 // Has workers make the pictures that the page asks for, and keeps the latest of them.
 import browser
 import worker
-import ../rules/album { Entry }
-import ../rules/angle { in_degrees }
-import ../rules/animal { Animal }
-import ../rules/survey
 import ../scene/picture { Frame }
-import ./camera { Tile }
+import ./shot { Shot }
 import ./studio
 
 const most_workers = 4
 
 // At 64 KB a tile, this is about 80 MB.
 const most_prints = 1200
-
-pub const portrait_pixels = 300
-
-// A portrait shows a discovery from where it was made, through any animal's eyes.
-pub type Shot = tile(Animal, Tile) | portrait(Entry, eyes: Animal)
 
 // The earlier ones are served first.
 pub type Customer = album | stage | ribbon | spares
@@ -56,30 +47,9 @@ action work() {
     await until @next_shot is not none
     shot = @next_shot else continue
     @in_hand.add(shot)
-    (from, eyes, frame) = setup(shot)
-    bytes = await kept.run(it => studio.shoot(it, from, eyes, frame))
+    bytes = await kept.run(it => studio.shoot(it, shot))
     _ = @in_hand.swap_remove(shot)
-    keep(shot, printed(bytes, frame))
-  }
-}
-
-// Whose place the picture is taken from, through whose eyes, and of what.
-fn setup(shot: Shot) -> (Animal, Animal, Frame) {
-  match shot {
-    :tile(animal, tile) => (animal, animal, tile.frame())
-    :portrait(entry, eyes) => (entry.finder, eyes, portrait_frame(entry))
-  }
-}
-
-fn portrait_frame(entry: Entry) -> Frame {
-  it = survey.sighting(entry.finder, :find(entry.find)) else panic("an album has only what shows")
-  reach = max(in_degrees(max(it.half_width, it.half_height)) * 2.0, 1.6)
-  Frame {
-    left: in_degrees(it.bearing) - reach,
-    top: in_degrees(it.elevation) + reach,
-    pixel: 2.0 * reach / portrait_pixels,
-    width: portrait_pixels,
-    height: portrait_pixels,
+    keep(shot, printed(bytes, shot.frame()))
   }
 }
 

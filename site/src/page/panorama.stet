@@ -2,7 +2,8 @@
 import browser
 import ../rules/animal { Animal }
 import ./camera { Camera, Tile }
-import ./darkroom { Shot }
+import ./darkroom
+import ./shot { Shot }
 
 const night = "#0d130f"
 

@@ -6,6 +6,7 @@ import ../rules/animal { Animal }
 import ../rules/survey
 import ./bar { icon_of }
 import ./darkroom
+import ./shot { portrait_pixels }
 import ./words
 
 pub view Spread(entry: Entry) {
@@ -23,8 +24,8 @@ pub view Spread(entry: Entry) {
         <figure class.is-clear={verdict == :clear}>
           <canvas
             class="portrait-{eyes.name}"
-            width={darkroom.portrait_pixels}
-            height={darkroom.portrait_pixels}
+            width={portrait_pixels}
+            height={portrait_pixels}
             role="img"
             aria-label="{description.title}, through the {eyes.name}'s eyes"
             on.mount={await show(element, entry, eyes)}

@@ -1,6 +1,7 @@
 // Follows a ray to the light that comes back along it. Nothing here knows what kind of eye will
 // catch that light.
 import ../rules/animal { Animal }
+import ../rules/retina
 import ../rules/target { Target }
 import ./light { Light, color }
 import ./noise { billows, ease, noise }
@@ -35,6 +36,8 @@ pub fn Scene.solids_of(self, target: Target) -> List<Solid> {
 // The ray starts inside the head of `host`, whose own body is left out. `without` shows what would
 // be there if a target were not.
 pub fn Scene.glimpse(self, ray: Ray, host: Animal, without: Target? = none) -> Glimpse {
+  claim never uses retina.of
+
   to_ground = if ray.toward.y < -1e-6 { -ray.from.y / ray.toward.y } else { far }
   hit = @thicket.hit(ray, to_ground, false, id => {
     @shapes[id].target != Target.animal(host) and @shapes[id].stays(without)
