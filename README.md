@@ -80,10 +80,10 @@ That margin is 2° in a view of 100°, and never more than 6.4°.
 **Only tested:**
 
 - That the survey is what the scene measures, and that the measuring is right on simple shapes.
-- That all views come from one scene with the same surface colors. The code is arranged for it: one
-  function builds the orchard, the tracer is never told what kind of eye is looking, and the same
-  receptors make the pictures and the contrasts. Tests check each eye's colors and blur, and read
-  pixels back from the page.
+- That the pictures agree with the survey. For each animal and each thing that isn't too small for
+  it, a test draws the thing's tiles with it and without it. It has to be in the survey's box and
+  of the survey's size, and to change the picture by 12% or more exactly when it can be made out.
+- That a ray brings the same light whichever animal it's for, and each eye's colors and blur.
 - Which of two overlapping things is chosen.
 - That a saved album which breaks those rules isn't loaded.
 - That the hints lead to a full album.
