@@ -83,6 +83,9 @@ That margin is 2° in a view of 100°, and never more than 6.4°.
 - That the pictures agree with the survey. For each animal and each thing that isn't too small for
   it, a test draws the thing's tiles with it and without it. It has to be in the survey's box and
   of the survey's size, and to change the picture by 12% or more exactly when it can be made out.
+- That the page puts the right picture in each place. Tests read back the main picture and the strip
+  for every animal, and one discovery's four pictures, and hold each against a plain painting from
+  every animal's place through every animal's eyes.
 - That a ray brings the same light whichever animal it's for, and each eye's colors and blur.
 - Which of two overlapping things is chosen.
 - That a saved album which breaks those rules isn't loaded.

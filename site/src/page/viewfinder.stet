@@ -1,7 +1,7 @@
 // The camera of the main picture, which glides after the visitor's gaze.
 import browser
 import extra/gestures { Motion }
-import ../rules/angle { in_degrees }
+import ../rules/angle { from_degrees, in_degrees }
 import ../rules/animal { Animal }
 import ./camera { Camera }
 import ./darkroom
@@ -20,6 +20,9 @@ pub live goal = Camera(visitor.visit.gaze, @size.width, @size.height, density: @
 pub var shown = Camera(visitor.visit.gaze, 0, 0)
 
 live animal = visitor.visit.animal
+
+// Not even in the middle of a glide is the picture wider than the animal's field of view.
+tested claim from_degrees(@shown.span) <= @animal.field
 
 task order_tiles {
   restart on @animal, @goal
