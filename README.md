@@ -69,6 +69,8 @@ That margin is 2° in a view of 100°, and never more than 6.4°.
   jumps.
 - Each of the twelve things can be made out by some animal, and each animal has one that no other
   can make out from its own place.
+- There's a hint until the album is full. It points only at what can be made out, and at a new
+  discovery after two hinted jumps at most.
 - The rules give a thing to outline only when it's made out. Facing a thing that can be made out
   always picks that thing, whatever else overlaps it.
 - Every ray of an animal's picture starts at that animal's eye, which is where the survey is measured
@@ -89,7 +91,6 @@ That margin is 2° in a view of 100°, and never more than 6.4°.
 - That a ray brings the same light whichever animal it's for, and each eye's colors and blur.
 - Which of two overlapping things is chosen.
 - That a saved album which breaks those rules isn't loaded.
-- That the hints lead to a full album.
 - The page itself: that its gestures, keys and buttons call those rules, and what it says and draws.
 
 The stories in the album are neither proved nor tested.

@@ -41,6 +41,11 @@ pub fn Album.discover(edit self, visit: Visit, find: Find) -> Bool {
 
   claim if not result { identical(self, old self) }
 
+  // Whatever she makes out is in the album afterward.
+  claim if visit.makes_out(:find(find)) {
+    any entry in @entries { entry.find == find }
+  }
+
   // Nothing goes in that was hidden from its finder, or that was only a blur.
   claim if result {
     survey.sighting(visit.animal, :find(find)) is some(it)
@@ -59,6 +64,16 @@ pub fn finds_for(animal: Animal) -> List<Find> {
 
 // What to look for next: something new for these eyes, or else an animal on the way to something.
 pub fn Album.hint(self, animal: Animal) -> Target? {
+  claim (result is none) == every find: Find {
+    any entry in @entries { entry.find == find }
+  }
+
+  // A hint turns her to its target, so one that she couldn't make out would give it away.
+  claim if result is some(target) { can_make_out(animal, target) }
+  claim if result is some(:find(find)) {
+    every entry in @entries { entry.find != find }
+  }
+
   if @next_find(animal) is some(find) { return Target.find(find) }
   goals = Animal.all.filter(other => @next_find(other) is not none)
   goal = try goals.min_by(other => not can_make_out(animal, :animal(other)))
@@ -66,6 +81,11 @@ pub fn Album.hint(self, animal: Animal) -> Target? {
 }
 
 fn Album.next_find(self, animal: Animal) -> Find? {
+  claim if result is some(find) { can_make_out(animal, :find(find)) and not @has(find) }
+  claim if result is none {
+    every find: Find { @has(find) or not can_make_out(animal, :find(find)) }
+  }
+
   finds_for(animal).first_where(find => not @has(find))
 }
 
@@ -77,4 +97,14 @@ pub proof fn each_animal_reveals_what_the_others_miss(animal: Animal) {
   claim any find: Find {
     every other: Animal { can_make_out(other, :find(find)) == (other == animal) }
   }
+}
+
+// Where she is after taking a hint, if it's to jump.
+spec fn after_hint(album: Album, animal: Animal) -> Animal {
+  if album.hint(animal) is some(:animal(next)) { next } else { animal }
+}
+
+// The hints never go around in circles: after two jumps at most, they point to something new.
+pub proof fn hints_lead_to_a_discovery(album: Album, animal: Animal) {
+  claim album.hint(after_hint(album, after_hint(album, animal))) is none | some(:find(_))
 }

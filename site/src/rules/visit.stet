@@ -141,6 +141,8 @@ fn Visit.after_jump(self, to: Animal) -> Visit {
 
 // An animal to go by, for when `to` can't be made out from `from`. It's `to` itself otherwise.
 pub fn stepping_stone(from: Animal, to: Animal) -> Animal {
+  claim if from != to { can_make_out(from, :animal(result)) }
+
   if from == to or can_make_out(from, :animal(to)) { return to }
   Animal.all.first_where(via => can_make_out(from, :animal(via)) and can_make_out(via, :animal(to)))
     else to
