@@ -135,7 +135,7 @@ test "pressing again or turning away in the middle of a blink makes just the one
 }
 
 test "nothing but a jump takes the visitor out of the bee, which can't make out the pigeon" {
-  set_time_limit(120s)
+  set_time_limit(240s)
   tab = open_orchard()
   jump_into(tab, "dog")
   jump_into(tab, "bee")

@@ -47,6 +47,14 @@ test "each point of the screen is under a tile that shows its direction" (
   )
 }
 
+test "the view's angle lies along the longer side, so no picture is wider than it" {
+  (width, height) = each((800.0, 200.0), (200.0, 800.0))
+  camera = Camera(Gaze { bearing: 90_000, elevation: 0, span: 100_000 }, width, height)
+  across = camera.bearing_at(width) - camera.bearing_at(0)
+  down = camera.elevation_at(0) - camera.elevation_at(height)
+  expect (across, down) == if width > height { (100.0, 25.0) } else { (25.0, 100.0) }
+}
+
 test "the camera glides the short way across north, and gets there" {
   goal = Camera { bearing: 10, elevation: 0, span: 25, width: 800, height: 600 }
   var camera = Camera { ..goal, bearing: 350, span: 100 }.toward(goal, 0.5)
