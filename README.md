@@ -7,7 +7,7 @@ one of them can see. The album shows each discovery side by side through all fou
 It's written in Stet, whose pages are experimental. It has been tried only in Chromium.
 
     stet run --watch    # serves it at http://127.0.0.1:8080
-    stet test           # needs Chromium, and takes a minute or two
+    stet test           # needs Chromium, and takes two or three minutes
     stet prove
     stet release        # writes the site to site/dist
 
@@ -53,31 +53,46 @@ results are kept in a table, the *survey*.
 has to be in that box, or outside it by at most a fiftieth of the view, both across and up or down.
 That margin is 2° in a view of 100°, and never more than 6.4°.
 
-**Proved,** taking the survey as given:
+Only what's made out is outlined or named. Of anything else in the middle, the caption says just that
+something is there, and why it can't be made out.
 
-- A jump succeeds exactly when the other animal is made out, and a refused one changes nothing.
-- No other change to the visit moves you into another animal. The compiler checks that only one small
-  file, whereabouts.stet, can make a visit or jump.
-- A discovery goes into the album exactly when it's made out and isn't there yet. No album holds a
-  repeat, or something that its finder's eyes couldn't make out. No method of the album loses or
-  alters an entry, and the compiler checks that the page saves it in just two places: a discovery,
-  and "Start a new album".
+**Proved** of the rules, taking the survey as given:
+
 - A thing is made out exactly when the rule above says so, with those numbers. So nothing hidden, too
   small or too faint is, at any zoom, and nor is anything whose center is 30° or more from the middle
   of the view, across or up or down.
+- Turning and zooming go where they're asked to, and stop exactly at the limits above.
+- A jump succeeds exactly when the other animal is made out, and a refused one changes nothing. No
+  method of a visit, even a later one, moves you into an animal that you weren't making out.
+- A discovery goes into the album exactly when it's made out and isn't there yet. No album holds a
+  repeat, or something that its finder's eyes couldn't make out, and no method of an album loses or
+  alters an entry.
 - Every animal can be reached from any other, whichever way you're looking, with at most two
   jumps.
 - Each of the twelve things can be made out by some animal, and each animal has one that no other
   can make out from its own place.
+- Facing a thing that can be made out always picks that thing, whatever else overlaps it. The rules
+  give a thing to outline exactly when it's the one picked and it's made out.
 - There's a hint until the album is full. It points only at what can be made out, and at a new
   discovery after two hinted jumps at most.
-- The rules give a thing to outline only when it's made out. Facing a thing that can be made out
-  always picks that thing, whatever else overlaps it.
-- Every ray of an animal's picture starts at that animal's eye, which is where the survey is measured
-  from, and is colored by its receptors. An album picture is traced from the finder's eye, and colored
-  by the receptors that it was ordered for. All are traced in one scene, with nothing left out but the
-  body of the animal whose place it is.
-- Turning and zooming go where they're asked to, and stop exactly at the limits above.
+
+**Proved** of the pictures:
+
+- Every ray of an animal's picture starts at that animal's eye, as the survey's rays do. Every ray of
+  an album picture starts at the finder's. All go into the worker's one scene.
+- No picture is given the sharpness or the receptors of any animal but the one that it was ordered for.
+
+That says where the rays start and whose eyes are used. Their directions, their light and the pixels
+that come of them are only tested.
+
+**Checked by the compiler,** for every handler and task, by app.stet and package.stet:
+
+- Only one small file, whereabouts.stet, can make a visit, jump, or change where you are.
+- The album is saved in just two places: a discovery, and "Start a new album".
+- Only the orchard's own code builds a scene, and the tracer uses no animal's receptors.
+
+**Checked as it runs:** a saved album with a repeat, or with something that its finder couldn't make
+out, isn't loaded. One that was written by hand and keeps those rules is.
 
 **Only tested:**
 
@@ -88,10 +103,14 @@ That margin is 2° in a view of 100°, and never more than 6.4°.
 - That the page puts the right picture in each place. Tests read back the main picture and the strip
   for every animal, and one discovery's four pictures, and hold each against a plain painting from
   every animal's place through every animal's eyes.
-- That a ray brings the same light whichever animal it's for, and each eye's colors and blur.
-- Which of two overlapping things is chosen.
-- That a saved album which breaks those rules isn't loaded.
-- The page itself: that its gestures, keys and buttons call those rules, and what it says and draws.
+- That surfaces have the same colors for all, since a ray brings the same light whichever animal it's
+  for. And each eye's colors and blur.
+- That whereabouts.stet itself changes the animal only by a jump, and that the picture is never wider
+  than the field of view during a glide. Both are checked after every event of every page test.
+- That a discovery goes by where you are at that moment, and that emptying the album asks first.
+- Which of two overlapping things is picked when you aren't facing either.
+- The page itself: that its gestures, keys and buttons call those rules, and what it says and draws,
+  including the outline.
 
 The stories in the album are neither proved nor tested.
 
@@ -108,9 +127,11 @@ The picture is drawn on a 2D canvas. A new view starts blurred, and takes a few 
 on four cores.
 
 After changing the scene or an eye, write the survey again, or a test will fail. `stet prove` then
-says whether every animal and discovery can still be reached.
+says whether every animal and discovery can still be reached. The saved album's claim reads the
+survey, so a change to it has to be accepted too. The claims in sight.stet and gaze.stet repeat each
+eye's numbers on purpose, so change those along with the tables here.
 
-    stet run scripts/survey.stet && stet check --fix
+    stet run scripts/survey.stet && stet check --fix && stet accept
 
 The page uses Stet's look, icons, dialog, shortcuts, tooltips and extra/gestures. It leaves
 extra/zoomable, which is for a picture with edges, while this one wraps around and is traced again
