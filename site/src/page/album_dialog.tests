@@ -174,3 +174,18 @@ test "the checklist shows riddles until they're solved, and emptying the album a
   tab.click("Empty it")
   expect text_of(tab, "#progress") == "0 of 12 found"
 }
+
+test "an open album draws the ball again when another tab has found it anew as the dog" {
+  set_time_limit(120s)
+  tab = open_orchard()
+  tab.store(:local, "album", `{"entries":[{"find":"ball","finder":"pigeon"}]}`)
+  tab.press("a")
+  wait(1s)
+  from_the_tree = portrait_color(tab, "snail", 0.5, 0.5)
+
+  // A tab that's left and come back to hears only the last of the changes.
+  tab.store(:local, "album", `{"entries":[{"find":"ball","finder":"dog"}]}`)
+  wait(1s)
+  expect text_of(tab, "dialog small") == "Found by the dog, and seen here from where it was"
+  expect portrait_color(tab, "snail", 0.5, 0.5) != from_the_tree
+}
