@@ -189,3 +189,50 @@ test "an open album draws the ball again when another tab has found it anew as t
   expect text_of(tab, "dialog small") == "Found by the dog, and seen here from where it was"
   expect portrait_color(tab, "snail", 0.5, 0.5) != from_the_tree
 }
+
+// The ball is the one thing with two possible finders.
+const saved_albums: List<Text> = [
+  `{"entries":[]}`,
+  `{"entries":[{"find":"ball","finder":"pigeon"}]}`,
+  `{"entries":[{"find":"ball","finder":"dog"}]}`,
+  `{"entries":[{"find":"owl","finder":"dog"}]}`,
+  `{"entries":[{"find":"ball","finder":"pigeon"},{"find":"owl","finder":"dog"}]}`,
+  `{"entries":[{"find":"owl","finder":"dog"},{"find":"ball","finder":"dog"}]}`,
+]
+
+// All that the open album says, and a pixel of each of its pictures.
+fn on_view(tab: BrowserTab) -> (Text, List<TestColor>) {
+  colors = List.filled_by(tab.count(css("dialog canvas")), i => {
+    canvas = "article:nth-of-type({i / 4 + 1}) figure:nth-child({i % 4 + 1}) canvas"
+    tab.color_at(css(canvas), 80, 80)
+  })
+
+  (text_of(tab, "dialog"), colors)
+}
+
+fn hear_of(tab: BrowserTab, album: Str) {
+  tab.store(:local, "album", album)
+  wait(200ms)
+}
+
+test "an album that changes while it's open looks just like one that's opened afterward" {
+  set_time_limit(240s)
+  tab = open_orchard()
+  fresh = saved_albums.map(album => {
+    hear_of(tab, album)
+    tab.press("a")
+    wait(1s)
+    seen = on_view(tab)
+    tab.press("escape")
+    seen
+  })
+
+  tab.press("a")
+  for before in saved_albums {
+    for i, after in saved_albums {
+      hear_of(tab, before)
+      hear_of(tab, after)
+      expect on_view(tab) == fresh[i]
+    }
+  }
+}
