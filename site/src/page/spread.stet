@@ -22,7 +22,9 @@ pub view Spread(entry: Entry) {
       for eyes in Animal.all {
         verdict = sighting.verdict_at_best(eyes)
         <figure class.is-clear={verdict == :clear}>
+          // A canvas is painted once, so another entry needs another canvas.
           <canvas
+            key={entry}
             class="portrait-{eyes.name}"
             width={portrait_pixels}
             height={portrait_pixels}
