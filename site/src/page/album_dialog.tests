@@ -236,3 +236,16 @@ test "an album that changes while it's open looks just like one that's opened af
     }
   }
 }
+
+test "an album that's open at a discovery shows the rest once another tab has removed that one" {
+  set_time_limit(120s)
+  tab = open_orchard()
+  hear_of(tab, `{"entries":[{"find":"ball","finder":"pigeon"}]}`)
+  tab.click("A blue ball")
+  hear_of(tab, `{"entries":[]}`)
+  expect tab.has_text(css("dialog"), "Nothing here yet.")
+  hear_of(tab, `{"entries":[{"find":"owl","finder":"dog"}]}`)
+  expect not tab.has_text(css("dialog"), "Nothing here yet.")
+  expect text_of(tab, "dialog h3") == "A barn owl"
+  expect tab.is_visible("Start a new album") and not tab.is_visible("See all")
+}
