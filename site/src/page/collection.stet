@@ -24,6 +24,9 @@ pub live on_show: List<Entry> = match @opening {
   :whole => @album.entries.reversed()
 }
 
+// An open album is blank only if it's empty, whatever another tab has done to it.
+tested claim @opening == :closed or @on_show.is_empty() == @album.entries.is_empty()
+
 task order_portraits {
   restart on @on_show
 
