@@ -15,7 +15,13 @@ pub type Opening = closed | one(Find) | whole
 
 live saved = storage.slot("album", Album())
 pub live album = @saved.value
-pub var opening = Opening.closed
+var asked_for = Opening.closed
+
+// Another tab can empty the album, and take away the discovery that it's open at.
+pub live opening: Opening = match @asked_for {
+  :one(find) if not @album.has(find) => :whole
+  else => @asked_for
+}
 
 // The entries that are on show, with the newest first.
 pub live on_show: List<Entry> = match @opening {
@@ -36,7 +42,7 @@ task order_portraits {
 
 pub fn open(part: Opening) {
   reveal_soon.stop()
-  @opening = part
+  @asked_for = part
 }
 
 pub fn discover(find: Find) {
@@ -49,7 +55,7 @@ action reveal_soon(find: Find) {
   restart if running
 
   await sleep(pause)
-  @opening = :one(find)
+  @asked_for = :one(find)
 }
 
 pub action ask_to_empty() {
