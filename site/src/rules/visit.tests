@@ -51,3 +51,10 @@ test "of two things that overlap, the nearer gets the focus, unless the eyes are
 test "nothing is in focus on arriving, so a second press can't jump again" (animal: Animal) {
   expect as_animal(animal).focus() is none
 }
+
+test "the dog's brow picks the dog, though the middle of the ball is nearer than the dog's" {
+  var visit = Visit()
+  visit.look(6447, -16_522, 225_000)
+  expect visit.makes_out(:animal(:dog))
+  expect visit.focus()?.target == Target.animal(:dog)
+}
