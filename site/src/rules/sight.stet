@@ -92,6 +92,12 @@ spec fn is_near_the_middle(it: Sighting, gaze: Gaze) -> Bool {
   50 * beside <= gaze.span and 50 * above_or_below <= gaze.span
 }
 
+pub spec fn is_in_the_box(it: Sighting, gaze: Gaze) -> Bool {
+  apart = (gaze.bearing - it.bearing).abs()
+  min(apart, 360_000 - apart) <= it.half_width
+    and (gaze.elevation - it.elevation).abs() <= it.half_height
+}
+
 spec fn is_large(it: Sighting, animal: Animal) -> Bool {
   match animal {
     :pigeon => it.size >= 4 * 40

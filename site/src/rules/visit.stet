@@ -2,7 +2,7 @@
 import ./angle { degree }
 import ./animal { Animal }
 import ./gaze { Gaze }
-import ./sight { Sighting, Verdict, meets_the_rule }
+import ./sight { Sighting, Verdict, is_in_the_box, meets_the_rule }
 import ./survey
 import ./target { Target, targets }
 
@@ -96,6 +96,15 @@ pub fn Visit.focus(self) -> Focus? {
   // What she makes out is never passed over for something that her eyes aren't good enough for.
   claim every target: Target {
     if @makes_out(target) { result is some(it) and can_make_out(@animal, it.target) }
+  }
+
+  // With the middle of the view right on something that she can make out, no neighbor is picked.
+  claim every target: Target {
+    if can_make_out(@animal, target)
+        and survey.sighting(@animal, target) is some(it)
+        and is_in_the_box(it, @gaze) {
+      result?.target == target
+    }
   }
 
   aimed_at = targets.filter_map(target => @focus_on(target))
