@@ -49,9 +49,16 @@ pub fn Sighting.verdict(self, animal: Animal, gaze: Gaze) -> Verdict {
 pub fn Sighting.is_aimed_at(self, gaze: Gaze) -> Bool {
   claim result == is_near_the_middle(self, gaze)
 
-  slack = gaze.span / 50
-  turn_between(gaze.bearing, @bearing).abs() <= @half_width + slack
-    and (gaze.elevation - @elevation).abs() <= @half_height + slack
+  @missed_by(gaze) <= gaze.span / 50
+}
+
+// How far the middle of the view is outside the box, either across or up, whichever is more.
+pub fn Sighting.missed_by(self, gaze: Gaze) -> Int {
+  claim result >= 0 and (result == 0) == is_in_the_box(self, gaze)
+
+  across = turn_between(gaze.bearing, @bearing).abs() - @half_width
+  up = (gaze.elevation - @elevation).abs() - @half_height
+  max(max(across, up), 0)
 }
 
 pub fn Sighting.is_made_out(self, animal: Animal, gaze: Gaze) -> Bool {

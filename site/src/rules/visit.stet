@@ -84,7 +84,7 @@ pub fn Visit.jump(edit self, to: Animal) -> Bool {
 }
 
 // Where several things overlap, one that the eyes are good enough for comes before one that they
-// aren't, and then the nearest to the middle wins.
+// aren't. Then the one whose box is nearest to the middle wins, and then the nearest center.
 pub fn Visit.focus(self) -> Focus? {
   claim if result is some(it) {
     survey.sighting(@animal, it.target) == it.sighting
@@ -100,11 +100,7 @@ pub fn Visit.focus(self) -> Focus? {
 
   // With the middle of the view right on something that she can make out, no neighbor is picked.
   claim every target: Target {
-    if can_make_out(@animal, target)
-        and survey.sighting(@animal, target) is some(it)
-        and is_in_the_box(it, @gaze) {
-      result?.target == target
-    }
+    if is_right_on(self, target) { result?.target == target }
   }
 
   aimed_at = targets.filter_map(target => @focus_on(target))
@@ -113,12 +109,39 @@ pub fn Visit.focus(self) -> Focus? {
     if @focus_on(target) is some(it) { aimed_at.has(it) }
   }
 
-  aimed_at.min_by(
+  picked = aimed_at.min_by(
     it => (
       not can_make_out(@animal, it.target),
+      it.sighting.missed_by(@gaze),
       @gaze.offset_to(it.sighting.bearing, it.sighting.elevation),
     )
   )
+
+  if picked is some(it) {
+    prove every target: Target {
+      if is_right_on(self, target) { is_right_on(self, it.target) }
+    }
+
+    prove every target: Target {
+      if is_right_on(self, target) { it.target == target }
+    } by {
+      boxes_are_apart(self, it.target, target)
+    }
+  }
+
+  picked
+}
+
+// The eyes are good enough for the target, and the middle of the view is in its box.
+spec fn is_right_on(visit: Visit, target: Target) -> Bool {
+  can_make_out(visit.animal, target)
+    and survey.sighting(visit.animal, target) is some(it)
+    and is_in_the_box(it, visit.gaze)
+}
+
+// If a change to the scene breaks this, then one thing's box has come to overlap another's.
+proof fn boxes_are_apart(visit: Visit, one: Target, other: Target) {
+  claim if is_right_on(visit, one) and is_right_on(visit, other) { one == other }
 }
 
 // What to draw an outline around. One around anything that she can't make out would give it away.
