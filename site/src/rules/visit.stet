@@ -104,7 +104,6 @@ pub fn Visit.focus(self) -> Focus? {
   }
 
   aimed_at = targets.filter_map(target => @focus_on(target))
-  prove every target: Target { targets.has(target) }
   prove every target: Target {
     if @focus_on(target) is some(it) { aimed_at.has(it) }
   }
@@ -118,10 +117,6 @@ pub fn Visit.focus(self) -> Focus? {
   )
 
   if picked is some(it) {
-    prove every target: Target {
-      if is_right_on(self, target) { is_right_on(self, it.target) }
-    }
-
     prove every target: Target {
       if is_right_on(self, target) { it.target == target }
     } by {
