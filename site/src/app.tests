@@ -275,3 +275,21 @@ test "nothing is outlined or named until it's made out" {
   tab.click("Look for the dog")
   expect clues(tab) == ("You can make out the dog.", "Borrow its eyes", 1)
 }
+
+fn double_click_at(tab: BrowserTab, right: F64, up: F64) {
+  move_to(tab, right, up)
+  for _ in 0..2 {
+    tab.pointer_down()
+    tab.pointer_up()
+  }
+
+  wait(1s)
+}
+
+test "a double click zooms in on something that's already in the album" {
+  set_time_limit(120s)
+  tab = open_orchard()
+  tab.store(:local, "album", `{"entries":[{"find":"windfalls","finder":"pigeon"}]}`)
+  double_click_at(tab, -34, -15)
+  expect text_of(tab, "#caption") == "Windfall apples." and text_of(tab, "#span") == "67°"
+}
