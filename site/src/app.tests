@@ -293,3 +293,30 @@ test "a double click zooms in on something that's already in the album" {
   double_click_at(tab, -34, -15)
   expect text_of(tab, "#caption") == "Windfall apples." and text_of(tab, "#span") == "67°"
 }
+
+test "a double click does exactly one thing: it jumps or discovers if it can, and otherwise zooms" {
+  set_time_limit(240s)
+  tab = open_orchard()
+  for (thing, right, up, outcome) in [
+    ("the sky", 15.0, 30.0, "Pigeon 1/12 67°"),
+    ("the owl, which is too faint", 4.0, 13.4, "Pigeon 1/12 67°"),
+    ("the ladybird, which is a speck", 29.5, 8.9, "Pigeon 1/12 67°"),
+    ("the windfalls, which are known", -34.0, -15.0, "Pigeon 1/12 67°"),
+    ("the dog", -4.0, -13.0, "Dog 1/12 115°"),
+  ] {
+    tab.store(:local, "album", `{"entries":[{"find":"windfalls","finder":"pigeon"}]}`)
+    expect (thing, after_double_click(tab, right, up)) == (thing, outcome)
+  }
+
+  // The windfalls are new to an empty album.
+  tab.store(:local, "album", none)
+  expect after_double_click(tab, -34, -15) == "Pigeon 1/12 100°"
+}
+
+// Whose eyes she has, how full the album is and how wide the view is, starting from the first view.
+fn after_double_click(tab: BrowserTab, right: F64, up: F64) -> Text {
+  tab.reload()
+  wait(3s)
+  double_click_at(tab, right, up)
+  "{host(tab)} {text_of(tab, "#count")} {text_of(tab, "#span")}"
+}
