@@ -4,7 +4,7 @@ import icons { Icon }
 import extra/gestures
 import ../rules/angle { degree, in_degrees }
 import ../rules/gaze { Gaze }
-import ../rules/sight { Sighting, Verdict }
+import ../rules/sight { Sighting }
 import ./camera { shortest_turn }
 import ./caption { Caption }
 import ./collection
@@ -15,6 +15,7 @@ import ./whereabouts
 
 var pointers = gestures.Pointers.new()
 var taps = gestures.Taps.new()
+var last_tap_acted = false
 
 // A press that was under way when the album opened mustn't turn or jump behind it.
 task let_go {
@@ -24,14 +25,14 @@ task let_go {
 }
 
 fn tap(event: PointerEvent) {
-  // The first tap has already turned to the spot, and dealt with anything that's there.
+  // The first tap has already turned to the spot. If it jumped or discovered, that's enough.
   if @taps.is_double(event) {
-    if visitor.focus?.verdict != Verdict.clear { visitor.zoom_in() }
+    if not @last_tap_acted { visitor.zoom_in() }
     return
   }
 
   viewfinder.center_on(event.x, event.y)
-  visitor.act_on_click()
+  @last_tap_acted = visitor.act_on_click()
 }
 
 fn direction(gaze: Gaze) -> Text {

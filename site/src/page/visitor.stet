@@ -78,9 +78,12 @@ pub fn act() {
   }
 }
 
-// A click on the picture jumps or discovers at once. For anything else, it only turns.
-pub fn act_on_click() {
-  it = @focus else return
+// A click on the picture jumps or discovers at once. For anything else it only turns, and this
+// returns false.
+pub fn act_on_click() -> Bool {
+  it = @focus else return false
   is_known = it.target is :find(find) and collection.album.has(find)
-  if it.verdict == :clear and not is_known { act() }
+  if it.verdict != :clear or is_known { return false }
+  act()
+  true
 }
