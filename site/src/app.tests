@@ -320,3 +320,13 @@ fn after_double_click(tab: BrowserTab, right: F64, up: F64) -> Text {
   double_click_at(tab, right, up)
   "{host(tab)} {text_of(tab, "#count")} {text_of(tab, "#span")}"
 }
+
+test "Tab reaches the view's angle, and shows what that number means" {
+  set_time_limit(120s)
+  tab = open_orchard()
+  tab.focus("Zoom in")
+  expect not tab.is_visible("How wide the view is")
+  tab.press("tab")
+  wait(1s)
+  expect tab.is_visible("How wide the view is")
+}
