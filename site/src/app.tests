@@ -330,3 +330,13 @@ test "Tab reaches the view's angle, and shows what that number means" {
   wait(1s)
   expect tab.is_visible("How wide the view is")
 }
+
+test "whatever has a tooltip can be reached by Tab, in the orchard and in the album" {
+  set_time_limit(120s)
+  tab = open_orchard()
+  tab.store(:local, "album", `{"entries":[{"find":"ball","finder":"pigeon"}]}`)
+  tab.click("Hint")
+  tab.press("a")
+  expect tab.count(css("[data-tip]")) > 0
+  expect tab.texts(css(`[title], [data-tip]:not(button, a[href], [tabindex="0"])`)) == []
+}
