@@ -78,7 +78,9 @@ pub view Stage() {
       >
         <Icon name={icons.plus}/>
       </button>
-      <span id="span" data-tip="How wide the view is">"{in_degrees(@gaze.span).to_fixed(0)}°"</span>
+      <span id="span" tabindex="0" data-tip="How wide the view is">
+        "{in_degrees(@gaze.span).to_fixed(0)}°"
+      </span>
       <button
         aria-label="Zoom out"
         disabled={@gaze.span == @animal.field}
