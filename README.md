@@ -7,9 +7,25 @@ one of them can see. The album shows each discovery side by side through all fou
 It's written in Stet, whose pages are experimental. It has been tried only in Chromium.
 
     stet run --watch    # serves it at http://127.0.0.1:8080
-    stet test           # needs Chromium, and takes two or three minutes
+    stet test           # needs Chromium, and takes about four minutes
     stet prove
     stet release        # writes the site to site/dist
+
+## Questions for the owner
+
+SPEC.md doesn't settle these, so each stays as it was built.
+
+1. **Should the caption give away what the eyes miss?** When the dog aims at the primrose, it says
+   "Something is here", though the ultraviolet mark makes no difference to the dog's picture. That
+   tells a visitor where to look with other eyes. It could say nothing of what can't be made out.
+2. **Should a click beside a thing count?** Aim goes by a box and a margin, so a click on the grass
+   between the windfalls discovers them, and the dog's click on the top of the toad jumps into the
+   bee above it. That's kind to fingers. Going by the thing's own shape would be stricter.
+3. **Should one bad entry cost the whole album?** If a later change to the scene puts one saved
+   discovery out of its finder's sight, the visitor starts again at 0 of 12 and isn't told why. The
+   next discovery moves the old text to the key "album.unread". The page could keep the good entries.
+4. **Should the bee's picture be bolder?** Its stand-in colors show as little as half of the contrast
+   that the rules go by. All that it makes out still changes the picture by 12% or more.
 
 ## Using it
 
@@ -17,13 +33,16 @@ It's written in Stet, whose pages are experimental. It has been tried only in Ch
 |-|-|-|
 | Turn | Drag, click a spot, or click the strip under the picture | Arrows |
 | Zoom | Wheel, pinch, double click, or the buttons | + and - |
-| Jump, or make a discovery | Click the thing | Enter, with it in the middle |
+| Jump, or make a discovery | Click the thing | Enter, with it in the middle and the focus on the picture |
 | Find an animal | Its button in the top bar | |
 | Be shown what's next | Hint | H |
 | Open the album | Album | A |
 
-The album is kept in the browser. A reload puts you back in the pigeon. Each album picture is taken
-from where the finder was, so only the eyes differ.
+A double click zooms unless its first click jumps or makes a discovery.
+
+The album is kept in the browser, and is the same in every tab. If another tab takes away the
+discovery that it's open at, it shows all the rest. A reload puts you back in the pigeon. Each album
+picture is taken from where the finder was, so only the eyes differ.
 
 ## The eyes
 
@@ -47,14 +66,16 @@ stand-ins, and the smallest creatures are larger than life.
 A thing is *made out* when it's near the middle of the view, at least 4 of the eye's cells across,
 at least a fiftieth of the view across, and at least 12% different from its background to one of the
 eye's receptors. Its size and contrast are measured by tracing rays through the scene, and the
-results are kept in a table, the *survey*.
+results are kept in a table, the *survey*. Its size is the width of a disc with the same area as the
+part that shows, so a long, thin thing counts as smaller than its length.
 
 *Near the middle* goes by the box around the part of the thing that shows. The middle of the view
 has to be in that box, or outside it by at most a fiftieth of the view, both across and up or down.
 That margin is 2° in a view of 100°, and never more than 6.4°.
 
-Only what's made out is outlined or named. Of anything else in the middle, the caption says just that
-something is there, and why it can't be made out.
+If several things are near the middle, the page *picks* one to act on: the nearest that these eyes
+are good enough for, or else the nearest of the rest. That's outlined or named only if it's made out.
+Otherwise the caption says just that something is there, and why it can't be made out.
 
 **Proved** of the rules, taking the survey as given:
 
@@ -71,8 +92,8 @@ something is there, and why it can't be made out.
   jumps.
 - Each of the twelve things can be made out by some animal, and each animal has one that no other
   can make out from its own place.
-- Facing a thing that can be made out always picks that thing, whatever else overlaps it. The rules
-  give a thing to outline exactly when it's the one picked and it's made out.
+- If the eyes are good enough for a thing, then aiming anywhere in its box picks it, at any zoom.
+- The rules give a thing to outline exactly when it's the one picked and it's made out.
 - There's a hint until the album is full. It points only at what can be made out, and at a new
   discovery after two hinted jumps at most.
 
@@ -80,10 +101,10 @@ something is there, and why it can't be made out.
 
 - Every ray of an animal's picture starts at that animal's eye, as the survey's rays do. Every ray of
   an album picture starts at the finder's. All go into the worker's one scene.
-- No picture is given the sharpness or the receptors of any animal but the one that it was ordered for.
+- No picture uses the receptors of any animal but the one that it was ordered for.
 
-That says where the rays start and whose eyes are used. Their directions, their light and the pixels
-that come of them are only tested.
+That says where the rays start and whose receptors are used. Their directions, their light, the
+picture's sharpness and its pixels are only tested.
 
 **Checked by the compiler,** for every handler and task, by app.stet and package.stet:
 
@@ -92,7 +113,7 @@ that come of them are only tested.
 - Only the orchard's own code builds a scene, and the tracer uses no animal's receptors.
 
 **Checked as it runs:** a saved album with a repeat, or with something that its finder couldn't make
-out, isn't loaded. One that was written by hand and keeps those rules is.
+out, isn't loaded at all. One that was written by hand and keeps those rules is.
 
 **Only tested:**
 
@@ -103,12 +124,13 @@ out, isn't loaded. One that was written by hand and keeps those rules is.
 - That the page puts the right picture in each place. Tests read back the main picture and the strip
   for every animal, and one discovery's four pictures, and hold each against a plain painting from
   every animal's place through every animal's eyes.
+- That an open album keeps up with another tab's changes, and is blank only if it's empty.
 - That surfaces have the same colors for all, since a ray brings the same light whichever animal it's
   for. And each eye's colors and blur.
 - That whereabouts.stet itself changes the animal only by a jump, and that the picture is never wider
   than the field of view during a glide. Both are checked after every event of every page test.
 - That a discovery goes by where you are at that moment, and that emptying the album asks first.
-- Which of two overlapping things is picked when you aren't facing either.
+- Which thing is picked when the middle isn't in the box of one that the eyes are good enough for.
 - The page itself: that its gestures, keys and buttons call those rules, and what it says and draws,
   including the outline.
 
