@@ -3,6 +3,7 @@
 One orchard, seen through the eyes of a pigeon, a bee, a dog and a snail. You begin as the pigeon.
 Look around, jump into any animal that you can make out, and find twelve things, most of which only
 one of them can see. The album shows each discovery side by side through all four pairs of eyes.
+Any view can be compared in the same way, and kept as a snapshot.
 
 It's written in Stet, whose pages are experimental. It has been tried only in Chromium.
 
@@ -10,22 +11,6 @@ It's written in Stet, whose pages are experimental. It has been tried only in Ch
     stet test           # needs Chromium, and takes about four minutes
     stet prove
     stet release        # writes the site to site/dist
-
-## Questions for the owner
-
-SPEC.md doesn't settle these, so each stays as it was built.
-
-1. **Should the caption give away what the eyes miss?** When the dog aims at the primrose, it says
-   "Something is here", though the ultraviolet mark makes no difference to the dog's picture. That
-   tells a visitor where to look with other eyes. It could say nothing of what can't be made out.
-2. **Should a click beside a thing count?** Aim goes by a box and a margin, so a click on the grass
-   between the windfalls discovers them, and the dog's click on the top of the toad jumps into the
-   bee above it. That's kind to fingers. Going by the thing's own shape would be stricter.
-3. **Should one bad entry cost the whole album?** If a later change to the scene puts one saved
-   discovery out of its finder's sight, the visitor starts again at 0 of 12 and isn't told why. The
-   next discovery moves the old text to the key "album.unread". The page could keep the good entries.
-4. **Should the bee's picture be bolder?** Its stand-in colors show as little as half of the contrast
-   that the rules go by. All that it makes out still changes the picture by 12% or more.
 
 ## Using it
 
@@ -36,6 +21,7 @@ SPEC.md doesn't settle these, so each stays as it was built.
 | Jump, or make a discovery | Click the thing | Enter, with it in the middle and the focus on the picture |
 | Find an animal | Its button in the top bar | |
 | Be shown what's next | Hint | H |
+| See the view through all four pairs of eyes | Compare | C |
 | Open the album | Album | A |
 
 A double click zooms unless its first click jumps or makes a discovery.
@@ -55,7 +41,8 @@ picture is taken from where the finder was, so only the eyes differ.
 
 The *view* is the angle along the picture's longer side, and goes from the closest zoom to the field
 of view. Every animal can turn all the way around, and aim the middle of the view up to 70° above or
-below the horizon.
+below the horizon. Past straight up a picture shows more sky, and past straight down more ground,
+with nothing in either.
 
 These are simplified, and are not measurements. A real pigeon has a fourth receptor, which reaches
 into the near ultraviolet, and a real snail sees even less than this one. The bee's colors are
@@ -76,6 +63,50 @@ That margin is 2° in a view of 100°, and never more than 6.4°.
 If several things are near the middle, the page *picks* one to act on: the nearest that these eyes
 are good enough for, or else the nearest of the rest. That's outlined or named only if it's made out.
 Otherwise the caption says just that something is there, and why it can't be made out.
+
+The owner has settled these:
+
+- The caption may say "Something is here", even of a thing that makes no difference to the picture.
+- Aim goes by the box and the margin, and not by the thing's own shape.
+- The bee's colors are bold enough, though they show as little as half of the measured contrast.
+- One bad saved discovery may cost the rest of the album, with no message. So **no change to the
+  scene or the eyes may make a saved discovery bad.**
+
+### Comparing
+
+A *comparison* shows the present view from the present animal's place, through all four pairs of
+eyes. Each picture has the view's middle, is as wide as the view's angle and two thirds as tall, and
+has that eye's color and sharpness, even closer than it can zoom. Whatever is more than half of the
+eye's field of view from the middle, across or up or down, is hatched as blind.
+
+An eye *catches* one of the twelve things if the center of its box is in the picture and not hatched,
+edges included, and it meets the limits above: 4 cells, a fiftieth of the view, and 12%. The list
+under each picture names those that are in the album now, and only counts the rest.
+
+- The four pictures differ only in the eyes, and show nothing outside an eye's field of view.
+- Comparing never makes a jump or a discovery, or names a thing that isn't in the album. Closing it
+  leaves you as you were. It doesn't open during the blink of a jump.
+
+### Snapshots
+
+Keep saves a comparison as a *snapshot*. The album shows them below the discoveries, newest first,
+where each can be retitled, or deleted after a question. Pictures on screen are painted first.
+
+- A title is trimmed, and a blank one becomes "Untitled". One of over 40 characters is refused.
+  Characters are Unicode code points, so a flag counts as two.
+- Keeping the same view again only retitles its snapshot, where it stands. Views are *the same* if
+  they're from one animal, and differ in direction and in zoom by at most a thousandth of the view.
+  That's less than a pixel, and lets zooming in and out again, which ends at 99.999°, count.
+- There are 24 at most, and another is refused.
+- They outlast a reload, and are the same in every tab. One that the browser can't save isn't kept,
+  and the page says so.
+- They don't count toward the twelve or change hints, and "Start a new album" leaves them.
+- A saved one that can't be read or breaks these rules is left out, and the album says how many were.
+  Of two of the same view, or of more than 24, it's the newer that's left out. Its text stays in the
+  browser, and takes up none of the 24 places.
+- Nothing done to one snapshot loses another, or a discovery.
+
+### What's proved, and what's tested
 
 **Proved** of the rules, taking the survey as given:
 
