@@ -262,7 +262,7 @@ test "nothing is outlined or named until it's made out" {
   tab = open_orchard()
   click_at(tab, 4, 13.4)  // The owl.
   wait(1s)
-  expect clues(tab) == ("Something is here, but to a pigeon it melts into the background.", "", 0)
+  expect clues(tab) == ("Something is here, but to a pigeon it is too faint to make out.", "", 0)
   click_at(tab, 25.5, -4.5)  // The ladybird.
   expect clues(tab) == ("There's a speck here. What could it be?", "Look closer", 0)
   tab.click("Look closer")

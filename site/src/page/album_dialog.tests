@@ -78,7 +78,7 @@ test "what the pigeon can't make out isn't discovered, or named" {
   tab.press("enter")
   wait(2s)
   expect text_of(tab, "#caption")
-    == "Something is here, but to a pigeon it melts into the background."
+    == "Something is here, but to a pigeon it is too faint to make out."
   expect text_of(tab, "#count") == "0/12" and tab.count(css("dialog")) == 0
 }
 

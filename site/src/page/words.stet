@@ -17,7 +17,7 @@ pub table introduction(animal: Animal) -> Str {
 pub fn obstacle(verdict: Verdict, eyes: Animal) -> Text {
   match verdict {
     :too_small => "Something is here, but it's too small for a {eyes.name}'s eyes."
-    :too_faint => "Something is here, but to a {eyes.name} it melts into the background."
+    :too_faint => "Something is here, but to a {eyes.name} it is too faint to make out."
     :needs_zoom => "There's a speck here. What could it be?"
     :clear => ""
   }
@@ -114,3 +114,5 @@ pub table outcome(verdict: Verdict) -> Str {
   :too_faint            => "Too faint"
   :needs_zoom or :clear => "Makes it out"
 }
+
+expect Animal.all.all(eyes => obstacle(:too_faint, eyes).ends_with("is too faint to make out."))
