@@ -1,4 +1,4 @@
-import test_tabs { BrowserTab, TestColor, css, wait }
+import test_tabs { BoundingBox, BrowserTab, TestColor, css, wait }
 import ./steps { click_at, color_at, host, jump_into, move_to, open_orchard, point, text_of }
 
 with test_tabs
@@ -185,6 +185,27 @@ test "on a phone nothing spills sideways, and a hint brings the picture back int
   wait(1s)
   picture = tab.bounding_box(css("#view"))
   expect picture.y > -1.0 and picture.y + picture.height < 481.0
+}
+
+test "on a phone on its side, the opening caption covers no part of the dog" {
+  set_time_limit(120s)
+  tab = open_orchard()
+  for (width, height) in [(844, 390), (568, 320), (667, 375), (932, 430)] {
+    tab.resize(width, height)
+    (picture, caption) = (tab.bounding_box(css("#view")), tab.bounding_box(css(".caption")))
+
+    // The dog's box is from 0.1° to 7.6°, and from 16.1° to 27.7° down.
+    ((left, top), (right, bottom)) = (point(tab, -7.9, -7.1), point(tab, -0.4, -18.7))
+    dog = BoundingBox {
+      x: picture.x + left,
+      y: picture.y + top,
+      width: right - left,
+      height: bottom - top,
+    }
+
+    expect text_of(tab, "#caption") == "Drag to look around. Click what catches your eye."
+    expect (width, caption.overlaps(dog)) == (width, false)
+  }
 }
 
 test "a drag that the album interrupts doesn't go on after it's closed" {

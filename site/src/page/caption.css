@@ -21,6 +21,11 @@
   font-size: 0.85rem;
 }
 
+/* On a phone on its side, the dog sits at the bottom of the opening view, just left of the middle. */
+@media (orientation: landscape) and (max-height: 560px) {
+  .caption.is-idle { left: 54%; margin-right: 0; }
+}
+
 p { margin: 0; text-align: center; }
 
 button {
