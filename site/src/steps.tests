@@ -44,3 +44,14 @@ pub fn jump_into(tab: BrowserTab, animal: Str) {
   tab.click("Borrow its eyes")
   wait(500ms)
 }
+
+// A full album, as the page saved it before there were snapshots, or domes on the toadstools.
+pub const full_album = """
+  \{"entries":[
+  \{"find":"windfalls","finder":"pigeon"},\{"find":"ladybird","finder":"pigeon"},
+  \{"find":"buzzard","finder":"pigeon"},\{"find":"ball","finder":"pigeon"},
+  \{"find":"hedgehog","finder":"dog"},\{"find":"owl","finder":"dog"},
+  \{"find":"bullseye","finder":"bee"},\{"find":"spider","finder":"bee"},
+  \{"find":"brimstone","finder":"bee"},\{"find":"toad","finder":"snail"},
+  \{"find":"gills","finder":"snail"},\{"find":"eggs","finder":"snail"}]}
+  """

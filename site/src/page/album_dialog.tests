@@ -1,5 +1,5 @@
 import test_tabs { BrowserTab, TestColor, css, wait }
-import ../steps { click_at, host, jump_into, open_orchard, text_of }
+import ../steps { click_at, full_album, host, jump_into, open_orchard, text_of }
 
 with test_tabs
 
@@ -103,6 +103,15 @@ test "a saved album that breaks the rules isn't shown, and a new one can be begu
   expect text_of(tab, "#count") == "0/12"
   click_at(tab, -34, -15)
   expect tab.stored(:local, "album") == `{"entries":[{"find":"windfalls","finder":"pigeon"}]}`
+}
+
+test "a full album that an earlier version saved opens whole" {
+  set_time_limit(120s)
+  tab = open_orchard()
+  tab.store(:local, "album", full_album)
+  tab.reload()
+  tab.press("a")
+  expect text_of(tab, "#progress") == "12 of 12 found" and tab.count(css("article")) == 12
 }
 
 test "a discovery is credited to the animal that she's in, and nothing is saved before it" {

@@ -99,6 +99,17 @@ pub proof fn each_animal_reveals_what_the_others_miss(animal: Animal) {
   }
 }
 
+// Visitors may have saved any of these, and one that went bad would cost them their whole album. So
+// a change to the scene or an eye may add to this list, but never take from it.
+pub proof fn saved_discoveries_stay_good(finder: Animal, find: Find) {
+  claim can_make_out(finder, :find(find)) == match finder {
+    :pigeon => find is :windfalls | :ladybird | :buzzard | :ball
+    :bee => find is :bullseye | :spider | :brimstone
+    :dog => find is :hedgehog | :owl | :ball
+    :snail => find is :toad | :gills | :eggs
+  }
+}
+
 // Where she is after taking a hint, if it's to jump.
 spec fn after_hint(album: Album, animal: Animal) -> Animal {
   if album.hint(animal) is some(:animal(next)) { next } else { animal }
