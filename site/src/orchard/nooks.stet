@@ -1,7 +1,7 @@
 // The small places that only one animal is near enough to see into.
 import ../scene/light { color }
 import ../scene/paint { glossy, matte, thin }
-import ../scene/solid { ball, blade, oval, tube }
+import ../scene/solid { ball, blade, dome, oval, tube }
 import ../scene/space { Pose, heading, up, vec }
 import ./creatures
 import ./layout { below, eye_of }
@@ -42,11 +42,15 @@ fn toadstool() -> Model {
   (cream, top) = (matte(0xf4ecd8), up * 0.31)
   var toadstool = Model()
   toadstool.add(cream, tube(vec(0, 0, 0), top, 0.022, taper: 0.65))
-  toadstool.add(glossy(0xe03020), oval(top + up * 0.008, vec(0.099, 0.03, 0.099)))
-  toadstool.add(matte(0xe03020), tube(top - up * 0.04, top + up * 0.006, 0.108, taper: 0.917))
+
+  // The rim hangs low enough to hide the gills from all but the snail. The oval is the cap's flesh,
+  // which keeps the spots from showing underneath.
+  rim = top - up * 0.04
+  toadstool.add(glossy(0xe03020), dome(rim, 0.108, 0.09))
+  toadstool.add(glossy(0xe03020), oval(top - up * 0.005, vec(0.098, 0.014, 0.098)))
   for i in 1..22 {
-    outward = heading(F64(i) * 137.5, 90.0 - F64(i).sqrt() * 16.0)
-    toadstool.add(cream, ball(top + outward.times(vec(0.1, 0.037, 0.1)) * 0.92, 0.008))
+    outward = heading(F64(i) * 137.5, 90.0 - F64(i).sqrt() * 14.0)
+    toadstool.add(cream, ball(rim + outward.times(vec(0.108, 0.09, 0.108)) * 0.96, 0.009))
   }
 
   for i in 0..44 {

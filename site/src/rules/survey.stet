@@ -44,7 +44,7 @@ pub table sighting(viewer: Animal, target: Target) -> Sighting? {
   :bee    | :find(:hedgehog)  => seen((45021, -5080), (1593, 298), 388, [7, 7, 24, 38])
   :bee    | :find(:owl)       => seen((9028, 14971), (1183, 1927), 3079, [4, 4, 17, 38])
   :bee    | :find(:ball)      => seen((1304, -8338), (1739, 2042), 1288, [46, 46, 38, 8])
-  :bee    | :find(:toad)      => seen((126410, -25835), (4394, 5398), 7866, [1, 1, 6, 24])
+  :bee    | :find(:toad)      => seen((126410, -25835), (4394, 5398), 7866, [1, 1, 6, 25])
   :dog    | :animal(:pigeon)  => seen((187745, 15710), (2183, 2393), 3445, [57, 88, 43, 26])
   :dog    | :animal(:bee)     => seen((123169, -14077), (2066, 1526), 2480, [54, 54, 46, 18])
   :dog    | :animal(:snail)   => seen((132569, -23239), (2582, 1455), 2935, [35, 37, 6, 8])
@@ -68,7 +68,7 @@ pub table sighting(viewer: Animal, target: Target) -> Sighting? {
   :snail  | :find(:owl)       => seen((6807, 16414), (1134, 1792), 2815, [4, 4, 17, 38])
   :snail  | :find(:ball)      => seen((355171, -842), (1168, 1778), 1170, [64, 53, 40, 12])
   :snail  | :find(:toad)      => seen((97845, -5366), (13197, 12572), 22789, [1, 1, 6, 24])
-  :snail  | :find(:gills)     => seen((161832, 30841), (25151, 10333), 27890, [53, 53, 48, 33])
+  :snail  | :find(:gills)     => seen((161832, 30841), (25151, 10333), 27890, [52, 52, 45, 31])
   :snail  | :find(:eggs)      => seen((25362, -22794), (10054, 6631), 13508, [3, 3, 15, 35])
   _       | _                 => none
 }

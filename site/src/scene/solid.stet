@@ -1,9 +1,9 @@
-// The three solids that everything in the orchard is built of, and where a ray meets each.
+// The four solids that everything in the orchard is built of, and where a ray meets each.
 import ./space { Bounds, Pose, Ray, Vec, unit, up, vec }
 
 // In its own coordinates, each form reaches from -1 to 1 every way. A tube runs along y, is open at
-// both ends, and narrows to `taper` at the top.
-type Form = ball | block | tube(taper: F64)
+// both ends, and narrows to `taper` at the top. A dome is the top half of a ball, open underneath.
+type Form = ball | dome | block | tube(taper: F64)
 
 // The dot product of an offset from `center` with `across`, `along` or `out` gives one of the
 // form's own coordinates.
@@ -30,6 +30,11 @@ pub fn oval(center: Vec, size: Vec, axis: Vec = up, facing: Vec = vec(0, 0, 1)) 
 }
 
 pub fn ball(center: Vec, radius: F64) -> Solid { oval(center, vec(radius, radius, radius)) }
+
+// `base` is the middle of its rim.
+pub fn dome(base: Vec, radius: F64, height: F64) -> Solid {
+  placed(:dome, base, vec(radius, height, radius), up, vec(0, 0, 1))
+}
 
 pub fn block(center: Vec, size: Vec, axis: Vec = up, facing: Vec = vec(0, 0, 1)) -> Solid {
   placed(:block, center, size, axis, facing)
@@ -59,7 +64,7 @@ pub fn Solid.own(self, point: Vec) -> Vec { @turned(point - @center) }
 pub fn Solid.bounds(self) -> Bounds {
   (x, y, z) = (half_axis(@across), half_axis(@along), half_axis(@out))
   reach = match @form {
-    :ball => (x.times(x) + y.times(y) + z.times(z)).map(F64.sqrt)
+    :ball | :dome => (x.times(x) + y.times(y) + z.times(z)).map(F64.sqrt)
     :block => x.abs() + y.abs() + z.abs()
     :tube(taper) => (x.times(x) + z.times(z)).map(F64.sqrt) * max(taper, 1.0) + y.abs()
   }
@@ -74,6 +79,7 @@ pub fn Solid.distance_along(self, ray: Ray) -> F64 {
   own = Ray { from: @own(ray.from), toward: @turned(ray.toward) }
   match @form {
     :ball => meet_ball(own)
+    :dome => meet_dome(own)
     :block => meet_block(own)
     :tube(taper) => meet_tube(own, taper)
   }
@@ -86,6 +92,19 @@ fn meet_ball(ray: Ray) -> F64 {
   if depth < 0.0 { return far }
   distance = closest - (depth / speed).sqrt()
   if distance > 0.0 { distance } else { far }
+}
+
+fn meet_dome(ray: Ray) -> F64 {
+  speed = ray.toward.length_squared()
+  closest = -ray.from.dot(ray.toward) / speed
+  depth = 1.0 - ray.at(closest).length_squared()
+  if depth < 0.0 { return far }
+  half_chord = (depth / speed).sqrt()
+  for distance in [closest - half_chord, closest + half_chord] {
+    if distance > 0.0 and ray.at(distance).y >= 0.0 { return distance }
+  }
+
+  far
 }
 
 fn meet_block(ray: Ray) -> F64 {
@@ -117,7 +136,7 @@ fn meet_tube(ray: Ray, taper: F64) -> F64 {
 // The direction straight out of the surface, at a point in the form's own coordinates.
 pub fn Solid.normal(self, own: Vec) -> Vec {
   n = match @form {
-    :ball => own
+    :ball | :dome => own
     :block => match own.dominant_axis() {
       0 => vec(own.x, 0, 0)
       1 => vec(0, own.y, 0)

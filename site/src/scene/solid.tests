@@ -20,6 +20,13 @@ test "a tube is hollow" {
   expect tube(vec(0, -1, 0), vec(0, 1, 0), 2).distance_along(north).is_near(2, 1e-9)
 }
 
+test "a dome is round on top, and open underneath" {
+  cap = dome(vec(0, 1, 0), 2, 5)
+  expect cap.distance_along(Ray { from: vec(0, 4, -9), toward: vec(0, 0, 1) }).is_near(7.4, 1e-9)
+  expect cap.distance_along(Ray { from: vec(0, -9, 0), toward: up }).is_near(15, 1e-9)
+  expect cap.distance_along(Ray { from: vec(0, 0.9, -9), toward: vec(0, 0, 1) }) == far
+}
+
 test "a cone's side faces outward and up" {
   cone = tube(vec(0, 0, 0), vec(0, 2, 0), 2, taper: 0)
   expect (cone.normal(cone.own(vec(1, 1, 0))) - unit(vec(1, 1, 0))).length() < 1e-9

@@ -1,15 +1,16 @@
 import random
-import ./solid { ball, blade, block, tube }
+import ./solid { ball, blade, block, dome, tube }
 import ./space { unit }
 
 fn somewhere(edit dice: random.Rng) -> Vec { vec(dice.normal(), dice.normal(), dice.normal()) }
 
 fn some_solid(edit dice: random.Rng) -> Solid {
   (at, reach) = (somewhere(edit dice) * 2.0, somewhere(edit dice))
-  match dice.below(4) {
+  match dice.below(5) {
     0 => ball(at, 0.4)
     1 => block(at, vec(0.2, 0.5, 0.1), axis: reach)
     2 => blade(at, at + reach, 0.3)
+    3 => dome(at, 0.4, 0.3)
     else => tube(at, at + reach, 0.2, taper: dice.float() * 2.0)
   }
 }
