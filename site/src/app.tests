@@ -39,6 +39,26 @@ test "zoom stops at the pigeon's field of view, and at its closest" {
   expect text_of(tab, "#span") == "8°" and tab.is_disabled("Zoom in")
 }
 
+test "at the widest zoom there's sky past straight up, and ground past straight down" {
+  set_time_limit(120s)
+  tab = open_orchard()
+  for key in ["-", "-", "-", "up", "up", "up", "up", "up"] { tab.press(key) }
+
+  wait(2s)
+  expect text_of(tab, "#direction") == "N 8°, 70° up" and text_of(tab, "#span") == "320°"
+  spots = [-150.0, 0.0, 150.0].flat_map(right => [12.0, 20.0, 70.0, 130.0].map(up => (right, up)))
+  for (right, up) in spots { expect color_at(tab, right, up).b > 200 }
+
+  for _ in 0..9 { tab.press("down") }
+
+  wait(2s)
+  expect text_of(tab, "#direction") == "N 8°, 70° down"
+  for (right, down) in spots {
+    ground = color_at(tab, right, -down)
+    expect ground.g > ground.r > ground.b and ground.g > 60
+  }
+}
+
 test "a drag carries the orchard with it, and a click turns to the spot" {
   set_time_limit(120s)
   tab = open_orchard()

@@ -1,6 +1,8 @@
 // The one scene. Every picture and every measurement is made from what this builds.
 import ../rules/animal { Animal }
 import ../rules/target { Target }
+import ../scene/backdrop
+import ../scene/light { Light }
 import ../scene/scene { Glimpse, Scene }
 import ../scene/space { Ray, heading }
 import ./animals { add_animals }
@@ -38,4 +40,12 @@ pub fn look(
     from,
     without: without,
   )
+}
+
+// The light that a picture shows there. It may reach past straight up or down.
+pub fn pictured(scene: Scene, from: Animal, bearing: F64, elevation: F64) -> Light {
+  share = backdrop.share_at(elevation)
+  if share == 1.0 { return backdrop.light_at(bearing, elevation) }
+  light = look(scene, from, bearing, elevation).light
+  if share == 0.0 { light } else { light.mix(backdrop.light_at(bearing, elevation), share) }
 }

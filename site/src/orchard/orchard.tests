@@ -46,3 +46,16 @@ test "the survey that the rules go by is what the scene measures" {
     }
   }
 }
+
+test "past straight up there's only sky, and past straight down only ground" {
+  scene = grow()
+  for animal in Animal.all {
+    for i in 0..500 {
+      (bearing, elevation) = (F64(i * 37), 90.0 + F64(i) * 0.28)
+      above = pictured(scene, animal, bearing, elevation)
+      below = pictured(scene, animal, bearing, -elevation)
+      expect above.blue > 0.6 and above.ultraviolet >= 0.6
+      expect below.green > below.red > below.blue and below.green > 0.1
+    }
+  }
+}

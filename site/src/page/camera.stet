@@ -24,6 +24,7 @@ pub data Camera {
 }
 
 // At level 0, four columns by two rows cover every direction. Each level after it halves them.
+// The rows go on past straight up and straight down.
 pub data Tile { level: Int, column: Int, row: Int }
 
 // A tile, and its edges on the screen.
@@ -94,12 +95,8 @@ pub fn Camera.level(self) -> Int {
 // The tiles of this level that show, from the middle of the screen outward.
 pub fn Camera.tiles(self, level: Int) -> List<Placed> {
   size = tile_degrees(level)
-  last_row = (2 << level) - 1
   var tiles = List<Placed>()
-  for row in max(index(90.0 - @elevation_at(0), size), 0)..=min(
-    index(90.0 - @elevation_at(@height), size),
-    last_row,
-  ) {
+  for row in index(90.0 - @elevation_at(0), size)..=index(90.0 - @elevation_at(@height), size) {
     for column in index(@bearing_at(0), size)..=index(@bearing_at(@width), size) {
       tiles.push(Placed {
         tile: Tile { level, column: column.floor_mod(4 << level), row },

@@ -34,8 +34,6 @@ test "each point of the screen is under a tile that shows its direction" (
   (across, down) = (F64(x) + 0.5, F64(y) * 2.0 + 0.5)
   under = camera.tiles(camera.level())
     .filter(it => it.left <= across < it.right and it.top <= down < it.bottom)
-  if camera.elevation_at(down).abs() >= 89.999 { return }
-
   expect under.size == 1
   (placed, frame) = (under[0], under[0].tile.frame())
   degrees_per_pixel = frame.pixel * tile_pixels / (placed.right - placed.left)

@@ -15,6 +15,15 @@ pub fn coarse_shots(animal: Animal) -> List<Shot> {
   List.filled_by(8, i => Shot.tile(animal, Tile { level: 0, column: i % 4, row: i / 4 }))
 }
 
+// A tall picture at its widest reaches two rows past straight up or down.
+pub fn coarse_backdrop(animal: Animal) -> List<Shot> {
+  [-1, 2, -2, 3].flat_map(row => List.filled_by(4, column => Shot.tile(animal, Tile {
+    level: 0,
+    column,
+    row,
+  })))
+}
+
 // How large a canvas is on the screen.
 pub data Extent { width: F64 = 0.0, height: F64 = 0.0, density: F64 = 1.0 }
 
@@ -56,18 +65,6 @@ fn paint(canvas: HTMLCanvasElement, animal: Animal, camera: Camera) {
       pen.draw_image(print, left, top, right - left, bottom - top)
     }
   }
-
-  for pole in [-90.0, 90.0] { fade_out(pen, camera, pole) }
-}
-
-// Straight up and straight down are smeared across the whole picture, so it fades out before them.
-fn fade_out(pen: CanvasRenderingContext2D, camera: Camera, pole: F64) {
-  (start, end) = (camera.y_of(pole * 0.84) * camera.density, camera.y_of(pole) * camera.density)
-  fade = pen.create_linear_gradient(0, start, 0, end)
-  fade.add_color_stop(0, "{night}00")
-  fade.add_color_stop(0.95, night)
-  pen.fill_style = fade
-  pen.fill_rect(0, start, camera.width * camera.density, (end - start) * 1.1)
 }
 
 // Until all of the right level's tiles have come, other levels fill the gaps from underneath.

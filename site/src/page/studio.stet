@@ -29,7 +29,7 @@ export fn shoot(studio: Studio, shot: Shot) -> List<u8> {
     :portrait(entry, eyes) => (entry.finder, eyes)
   }
 
-  picture.develop(eyes, shot.frame(), (x, y) => orchard.look(studio.scene, from, x, y).light)
+  picture.develop(eyes, shot.frame(), (x, y) => orchard.pictured(studio.scene, from, x, y))
 }
 
 // An animal's surroundings are drawn from the place that its jumps and discoveries go by, and the

@@ -34,7 +34,9 @@ task order_tiles {
   // Every animal gets a coarse picture of all its surroundings, so that no jump lands in the dark.
   darkroom.want(
     :spares,
-    panorama.coarse_shots(@animal) + Animal.all.flat_map(panorama.coarse_shots),
+    panorama.coarse_shots(@animal)
+      + Animal.all.flat_map(panorama.coarse_shots)
+      + panorama.coarse_backdrop(@animal),
   )
 }
 

@@ -72,6 +72,11 @@ fn turf_at(point: Vec) -> Paint {
   Paint { color: dark_turf.mix(pale_turf, patches) * tufts }
 }
 
+// The light from a point of the ground, if nothing stood on it or shaded it.
+pub fn open_turf(point: Vec) -> Light {
+  (sky.skylight_on(up) + sky.sunlight * sky.sun.y).times(turf_at(point).color)
+}
+
 fn Scene.lit(self, ray: Ray, distance: F64, normal: Vec, paint: Paint, without: Target?) -> Light {
   point = ray.at(distance)
   facing = normal.dot(sky.sun)

@@ -21,9 +21,16 @@ pub fn light_from(toward: Vec) -> Light {
   height = max(toward.y, 0.0)
   clear = zenith.mix(haze, (1.0 - height).powi(5))
   (x, z) = (toward.x * 1.6 / (height + 0.22) + 3.0, toward.z * 1.6 / (height + 0.22))
-  thickness = billows(x, z)
-  cloud = cloud_top.mix(cloud_base, ease(0.62, 0.85, thickness))
   nearness = max(toward.dot(sun), 0.0)
   glare = nearness.powi(60) * 0.45 + ease(0.9990, 0.9996, nearness)
-  clear.mix(cloud, ease(0.54, 0.66, thickness) * ease(0, 0.12, height)) + sunlight * glare
+  clouded(clear, x, z, ease(0, 0.12, height)) + sunlight * glare
+}
+
+// The sky straight above a point of the layer of clouds.
+pub fn overhead(x: F64, z: F64) -> Light { clouded(zenith, x, z, 1.0) }
+
+fn clouded(clear: Light, x: F64, z: F64, opacity: F64) -> Light {
+  thickness = billows(x, z)
+  cloud = cloud_top.mix(cloud_base, ease(0.62, 0.85, thickness))
+  clear.mix(cloud, ease(0.54, 0.66, thickness) * opacity)
 }
