@@ -86,10 +86,11 @@ pub fn Sighting.framed_for(self, animal: Animal) -> Gaze {
 // The rule as README.md gives it, for the claims. It shares no number or helper with the code
 // above, so that one slip can't change both.
 pub spec fn meets_the_rule(it: Sighting, animal: Animal, gaze: Gaze) -> Bool {
-  is_near_the_middle(it, gaze)
-    and is_large(it, animal)
-    and is_distinct(it, animal)
-    and 50 * it.size >= gaze.span
+  is_near_the_middle(it, gaze) and meets_the_limits(it, animal, gaze)
+}
+
+pub spec fn meets_the_limits(it: Sighting, animal: Animal, gaze: Gaze) -> Bool {
+  is_large(it, animal) and is_distinct(it, animal) and 50 * it.size >= gaze.span
 }
 
 spec fn is_near_the_middle(it: Sighting, gaze: Gaze) -> Bool {

@@ -1,0 +1,67 @@
+// One view through all four pairs of eyes, and what each pair catches in it.
+import ./album { Album }
+import ./angle { turn_between }
+import ./animal { Animal }
+import ./gaze { Gaze }
+import ./sight { Sighting, meets_the_limits }
+import ./survey
+import ./target { Find }
+import ./visit { Visit }
+
+// The gaze is one that the animal at `place` can take, though the other eyes may not.
+pub data Comparison { place: Animal, gaze: Gaze } where gaze.suits(place)
+
+// What's written under a picture. A thing that isn't in the album is only counted.
+pub data Tally { named: List<Find>, not_found: Int }
+
+pub fn Comparison.new(visit: Visit) -> Comparison {
+  claim result.place == visit.animal and result.gaze == visit.gaze
+
+  Comparison { place: visit.animal, gaze: visit.gaze }
+}
+
+pub fn Comparison.catches(self, eyes: Animal, find: Find) -> Bool {
+  claim result == counts(self, eyes, find)
+
+  it = survey.sighting(@place, :find(find)) else return false
+  across = turn_between(@gaze.bearing, it.bearing).abs()
+  up = (it.elevation - @gaze.elevation).abs()
+  is_in_picture = across <= @gaze.span / 2 and up <= @gaze.span / 3
+  is_in_picture and max(across, up) <= eyes.field / 2 and it.verdict(eyes, @gaze) == :clear
+}
+
+pub fn Comparison.tally(self, eyes: Animal, album: Album) -> Tally {
+  claim result.named == Find.all.filter(find => counts(self, eyes, find) and album.has(find))
+  claim result.not_found == Find.all.count(find => counts(self, eyes, find) and not album.has(find))
+
+  // Nothing is given away that she has yet to find.
+  claim every find in result.named {
+    any entry in album.entries { entry.find == find }
+  }
+
+  Tally {
+    named: Find.all.filter(find => @catches(eyes, find) and album.has(find)),
+    not_found: Find.all.count(find => @catches(eyes, find) and not album.has(find)),
+  }
+}
+
+// The rule as README.md gives it, for the claims. It shares no number or helper with the code
+// above.
+spec fn counts(comparison: Comparison, eyes: Animal, find: Find) -> Bool {
+  survey.sighting(comparison.place, :find(find)) is some(it)
+    and shows(it, eyes, comparison.gaze)
+    and meets_the_limits(it, eyes, comparison.gaze)
+}
+
+spec fn shows(it: Sighting, eyes: Animal, gaze: Gaze) -> Bool {
+  apart = (gaze.bearing - it.bearing).abs()
+  (across, up) = (min(apart, 360_000 - apart), (gaze.elevation - it.elevation).abs())
+  reach = match eyes {
+    :pigeon => 160_000
+    :bee => 140_000
+    :dog => 120_000
+    :snail => 70_000
+  }
+
+  2 * across <= gaze.span and 3 * up <= gaze.span and across <= reach and up <= reach
+}
