@@ -37,6 +37,21 @@ pub fn color_at(tab: BrowserTab, right: F64, up: F64) -> TestColor {
   tab.color_at(css("#view"), x, y)
 }
 
+// Whether the last of the four pictures in this part of the album has been begun.
+pub fn is_painted(tab: BrowserTab, part: Str) -> Bool {
+  tab.color_at(css("{part} figure:last-child canvas"), 1, 1).a == 255
+}
+
+// It takes smaller steps than `becomes_true`, so that little else is painted meanwhile.
+pub fn wait_for_paint(tab: BrowserTab, part: Str) {
+  for _ in 0..500 {
+    if is_painted(tab, part) { return }
+    wait(10ms)
+  }
+
+  panic("it wasn't painted in five seconds")
+}
+
 pub fn host(tab: BrowserTab) -> Text { text_of(tab, "nav [aria-current]") }
 
 pub fn jump_into(tab: BrowserTab, animal: Str) {

@@ -1,5 +1,7 @@
 import test_tabs { BrowserTab, TestColor, css, wait }
-import ../steps { click_at, full_album, host, jump_into, open_orchard, text_of }
+import ../steps {
+  click_at, full_album, host, is_painted, jump_into, open_orchard, text_of, wait_for_paint,
+}
 
 with test_tabs
 
@@ -112,6 +114,18 @@ test "a full album that an earlier version saved opens whole" {
   tab.reload()
   tab.press("a")
   expect text_of(tab, "#progress") == "12 of 12 found" and tab.count(css("article")) == 12
+}
+
+test "the album paints the pictures that are on screen first, and then the rest" {
+  set_time_limit(120s)
+  tab = open_orchard()
+  tab.store(:local, "album", full_album)
+  tab.press("a")
+  tab.focus("Start a new album")
+  wait_for_paint(tab, "article:nth-of-type(12)")
+  expect not is_painted(tab, "article:nth-of-type(9)")
+  wait(1s)
+  expect is_painted(tab, "article:nth-of-type(9)")
 }
 
 test "a discovery is credited to the animal that she's in, and nothing is saved before it" {

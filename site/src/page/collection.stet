@@ -2,10 +2,7 @@
 import storage
 import widgets/dialog
 import ../rules/album { Album, Entry }
-import ../rules/animal { Animal }
 import ../rules/target { Find }
-import ./darkroom
-import ./shot { Shot }
 import ./whereabouts
 
 // The view gets this long to come to rest on a discovery before the album covers it.
@@ -32,13 +29,6 @@ pub live on_show: List<Entry> = match @opening {
 
 // An open album is blank only if it's empty, whatever another tab has done to it.
 tested claim @opening == :closed or @on_show.is_empty() == @album.entries.is_empty()
-
-task order_portraits {
-  restart on @on_show
-
-  shots = @on_show.flat_map(entry => Animal.all.map(eyes => Shot.portrait(entry, eyes)))
-  darkroom.want(:album, shots)
-}
 
 pub fn open(part: Opening) {
   reveal_soon.stop()

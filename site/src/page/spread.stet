@@ -5,7 +5,7 @@ import ../rules/album { Entry }
 import ../rules/animal { Animal }
 import ../rules/survey
 import ./bar { icon_of }
-import ./darkroom
+import ./easel { Piece }
 import ./shot { portrait_pixels }
 import ./words
 
@@ -30,7 +30,7 @@ pub view Spread(entry: Entry) {
             height={portrait_pixels}
             role="img"
             aria-label="{description.title}, through the {eyes.name}'s eyes"
-            on.mount={await show(element, entry, eyes)}
+            on.mount={await easel.paint(element, [Piece { shot: :portrait(entry, eyes) }])}
           ></canvas>
           <figcaption>
             <b><Icon name={icon_of(eyes)}/>{eyes.title}</b>
@@ -41,11 +41,4 @@ pub view Spread(entry: Entry) {
     </div>
     <p>{description.story}</p>
   </article>
-}
-
-fn show(canvas: HTMLCanvasElement, entry: Entry, eyes: Animal) {
-  await until darkroom.print_of(:portrait(entry, eyes)) is not none
-  print = darkroom.print_of(:portrait(entry, eyes)) else return
-  pen = canvas.get_context("2d") else return
-  pen.draw_image(print, 0, 0)
 }
