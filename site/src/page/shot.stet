@@ -2,19 +2,26 @@
 import ../rules/album { Entry }
 import ../rules/angle { in_degrees }
 import ../rules/animal { Animal }
+import ../rules/comparison { Comparison }
 import ../rules/survey
 import ../scene/picture { Frame }
 import ./camera { Tile }
+import ./plate { Patch }
 
 pub const portrait_pixels = 300
 
-// A portrait shows a discovery from where it was made, through any animal's eyes.
-pub type Shot = tile(Animal, Tile) | portrait(Entry, eyes: Animal)
+// A portrait shows a discovery from where it was made, through any animal's eyes. A patch is part
+// of one of a comparison's pictures.
+pub type Shot =
+  | tile(Animal, Tile)
+  | portrait(Entry, eyes: Animal)
+  | patch(Comparison, eyes: Animal, Patch)
 
 pub fn Shot.frame(self) -> Frame {
   match self {
     :tile(_, tile) => tile.frame()
     :portrait(entry, _) => portrait_frame(entry)
+    :patch(comparison, _, patch) => patch.frame(comparison.gaze)
   }
 }
 

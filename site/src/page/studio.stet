@@ -27,22 +27,25 @@ export fn shoot(studio: Studio, shot: Shot) -> List<u8> {
   (from, eyes) = match shot {
     :tile(animal, _) => (animal, animal)
     :portrait(entry, eyes) => (entry.finder, eyes)
+    :patch(comparison, eyes, _) => (comparison.place, eyes)
   }
 
   picture.develop(eyes, shot.frame(), (x, y) => orchard.pictured(studio.scene, from, x, y))
 }
 
-// An animal's surroundings are drawn from the place that its jumps and discoveries go by, and the
-// album's pictures from where the finder was. These two are for the claims alone.
+// An animal's surroundings are drawn from the place that its jumps and discoveries go by, a
+// discovery from where the finder was, and a comparison from its one place. These two are for the
+// claims alone.
 spec fn rightful_place(shot: Shot) -> Animal {
   match shot {
     :tile(animal, _) => animal
     :portrait(entry, _) => entry.finder
+    :patch(comparison, _, _) => comparison.place
   }
 }
 
 spec fn rightful_eyes(shot: Shot) -> Animal {
   match shot {
-    :tile(eyes, _) | :portrait(_, eyes) => eyes
+    :tile(eyes, _) | :portrait(_, eyes) | :patch(_, eyes, _) => eyes
   }
 }

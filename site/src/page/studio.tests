@@ -2,11 +2,14 @@
 import math { pi }
 import ../rules/album { Entry }
 import ../rules/angle { in_degrees }
+import ../rules/comparison { Comparison }
+import ../rules/gaze { Gaze }
 import ../rules/sight { Sighting }
 import ../rules/survey
 import ../rules/target { Find, Target, targets }
 import ../rules/visit { can_make_out }
 import ./camera { Camera, Placed }
+import ./plate { Patch }
 
 // The width of a disc that's as large as a thing's pixels, in degrees, and how much the median one
 // changes when the thing is taken away, in percent of a screen's range.
@@ -87,4 +90,22 @@ test "an album picture has the whole discovery in its middle, with the same fram
 
   // The thing takes up between an eighth and all of the picture's width.
   expect reach / 8.0 < in_degrees(max(seen.half_width, seen.half_height)) < reach
+}
+
+test "a comparison is as coarse as each eye, even closer than that eye can zoom" {
+  studio = open()
+  ladybird = Comparison {
+    place: :pigeon,
+    gaze: Gaze { bearing: 37_468, elevation: -100, span: 8000 },
+  }
+
+  row = Patch { left: 300, top: 240, right: 420, bottom: 241 }
+
+  // The most that the red changes in 0.044°, which is about one of the pigeon's cells.
+  steepest = [Animal.pigeon, Animal.dog, Animal.snail].map(eyes => {
+    bytes = shoot(studio, :patch(ladybird, eyes, row))
+    List.filled_by(116, x => (Int(bytes[4 * x]) - Int(bytes[4 * x + 16])).abs()).max() else 0
+  })
+
+  expect steepest[0] > 80 and 5 < steepest[1] < 30 and steepest[2] < 3
 }
