@@ -41,3 +41,35 @@ body {
     padding: 8px;
   }
 }
+
+/* The frame of the album and of a comparison. */
+.folio {
+  max-width: none;
+  max-height: calc(100dvh - 24px);
+  padding: 0;
+  border: 1px solid var(--edge);
+  border-radius: 16px;
+  background: var(--panel);
+}
+
+.folio::backdrop { background: rgb(5 8 6 / 0.7); }
+
+.folio .top {
+  position: sticky;
+  top: 0;
+  margin: 0;
+  display: flex;
+  align-items: center;
+  gap: 8px;
+  padding: 12px clamp(12px, 2.5vw, 28px);
+  border-bottom: 1px solid var(--edge);
+  background: var(--panel);
+}
+
+.folio h2 { flex: 1; margin: 0; font-size: 1.25rem; font-weight: 500; }
+
+.folio h2 span {
+  display: inline-block;
+  color: var(--muted-foreground);
+  font: 0.85rem var(--font-sans);
+}

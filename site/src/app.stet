@@ -4,6 +4,7 @@ import widgets/tooltips
 import ./page/album_dialog { AlbumDialog }
 import ./page/bar { Bar }
 import ./page/collection
+import ./page/compare_dialog { CompareDialog }
 import ./page/keys
 import ./page/notes { Notes }
 import ./page/ribbon { Ribbon }
@@ -28,6 +29,7 @@ view Page() {
     <Ribbon/>
     <Notes/>
     <AlbumDialog/>
+    <CompareDialog/>
     <dialog.ConfirmDialog/>
     <tooltips.Tooltips/>
   </main>

@@ -52,6 +52,11 @@ pub fn wait_for_paint(tab: BrowserTab, part: Str) {
   panic("it wasn't painted in five seconds")
 }
 
+// The lists under the pigeon's, the bee's, the dog's and the snail's pictures in this part.
+pub fn lists(tab: BrowserTab, part: Str) -> List<Text> {
+  List.filled_by(4, i => text_of(tab, "{part} figure:nth-child({i + 1}) li"))
+}
+
 pub fn host(tab: BrowserTab) -> Text { text_of(tab, "nav [aria-current]") }
 
 pub fn jump_into(tab: BrowserTab, animal: Str) {

@@ -9,7 +9,7 @@ pub view AlbumDialog() {
   live count = collection.album.entries.size
 
   if collection.opening == :closed { return }
-  <dialog.Dialog class="album" aria-label="Album" on.close={collection.open(:closed)}>
+  <dialog.Dialog class="folio album" aria-label="Album" on.close={collection.open(:closed)}>
     <div class="top">
       <h2>"Album " <span id="progress">"{@count} of {Find.all.size} found"</span></h2>
       if collection.opening != :whole and @count > 1 {

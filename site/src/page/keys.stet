@@ -1,9 +1,10 @@
 // The keyboard's shortcuts.
 import widgets/shortcuts { Command }
 import ./collection
+import ./comparing
 import ./visitor
 
-pub type Shortcut = left | right | up | down | zoom_in | zoom_out | hint | album
+pub type Shortcut = left | right | up | down | zoom_in | zoom_out | hint | compare | album
 
 pub const commands: List<Command<Shortcut>> = [
   Command { id: Shortcut.left, label: "Turn left", keys: "left" },
@@ -13,6 +14,7 @@ pub const commands: List<Command<Shortcut>> = [
   Command { id: Shortcut.zoom_in, label: "Zoom in", keys: "plus" },
   Command { id: Shortcut.zoom_out, label: "Zoom out", keys: "-" },
   Command { id: Shortcut.hint, label: "Take a hint", keys: "h" },
+  Command { id: Shortcut.compare, label: "Compare all four eyes", keys: "c" },
   Command { id: Shortcut.album, label: "Open the album", keys: "a" },
 ]
 
@@ -31,6 +33,7 @@ pub fn press(event: KeyEvent) {
     :zoom_in => visitor.zoom_in()
     :zoom_out => visitor.zoom_out()
     :hint => visitor.take_hint()
+    :compare => comparing.open()
     :album => collection.open(:whole)
   }
 }

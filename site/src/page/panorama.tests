@@ -116,3 +116,17 @@ test "each picture in the album is from the finder's place, through the eyes tha
     expect likeness(tab, scene, "{figure} canvas", toad) == some((Animal.snail, eyes))
   }
 }
+
+test "each picture of a comparison is the same view from her place, through the eyes that it names" {
+  set_time_limit(240s)
+  (tab, scene) = (open_orchard(), orchard.grow())
+  jump_into(tab, "dog")
+  tab.press("c")
+  wait(2s)
+  view = Aim { bearing: 80, elevation: -4, span: 115 }
+  for column, eyes in Animal.all {
+    figure = "figure:nth-child({column + 1})"
+    expect text_of(tab, "{figure} b") == eyes.title
+    expect likeness(tab, scene, "{figure} canvas", view) == some((Animal.dog, eyes))
+  }
+}

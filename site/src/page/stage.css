@@ -44,6 +44,17 @@ canvas.is-held { cursor: grabbing; }
   pointer-events: none;
 }
 
+.compare {
+  position: absolute;
+  inset: 44px auto auto 12px;
+  min-height: 40px;
+  border: 0;
+  border-radius: 20px;
+  background: var(--glass);
+}
+
+.compare:hover { color: var(--gold); }
+
 .zoom {
   position: absolute;
   inset: 12px 12px auto auto;

@@ -2,24 +2,25 @@
 import browser
 import icons { Icon }
 import extra/gestures
-import ../rules/angle { degree, in_degrees }
-import ../rules/gaze { Gaze }
+import ../rules/angle { in_degrees }
 import ../rules/sight { Sighting }
 import ./camera { shortest_turn }
 import ./caption { Caption }
 import ./collection
+import ./comparing
 import ./darkroom
 import ./viewfinder
 import ./visitor
 import ./whereabouts
+import ./words
 
 var pointers = gestures.Pointers.new()
 var taps = gestures.Taps.new()
 var last_tap_acted = false
 
-// A press that was under way when the album opened mustn't turn or jump behind it.
+// A press that was under way when a dialog opened mustn't turn or jump behind it.
 task let_go {
-  restart on collection.opening
+  restart on collection.opening, comparing.shown
 
   @pointers = gestures.Pointers.new()
 }
@@ -33,13 +34,6 @@ fn tap(event: PointerEvent) {
 
   viewfinder.center_on(event.x, event.y)
   @last_tap_acted = visitor.act_on_click()
-}
-
-fn direction(gaze: Gaze) -> Text {
-  bearing = (gaze.bearing + degree / 2) / degree % 360
-  point = ["N", "NE", "E", "SE", "S", "SW", "W", "NW"][(bearing + 22) / 45 % 8]
-  tilt = (gaze.elevation.abs() + degree / 2) / degree
-  "{point} {bearing}°, {tilt}° {if gaze.elevation < 0 { "down" } else { "up" }}"
 }
 
 pub view Stage() {
@@ -65,11 +59,12 @@ pub view Stage() {
         viewfinder.roll(gestures.wheel(event, always_zooms: true))
       }
     ></canvas>
-    <p id="direction">{direction(@gaze)}</p>
+    <p id="direction">{words.direction(@gaze)}</p>
     <div class="reticle"></div>
     if visitor.visit.outlined() is some(it) { <Outline around={it}/> }
     <div class="eyelids" class.is-shut={whereabouts.jump.running}></div>
     <Caption/>
+    <button class="compare" on.click={comparing.open()}><Icon name={icons.layout_grid}/>"Compare"</button>
     <div class="zoom">
       <button
         aria-label="Zoom in"

@@ -1,6 +1,9 @@
 // What the page says about each animal and each discovery.
 import ../rules/album { Album }
+import ../rules/angle { degree, in_degrees }
 import ../rules/animal { Animal }
+import ../rules/comparison { Comparison }
+import ../rules/gaze { Gaze }
 import ../rules/sight { Verdict }
 import ../rules/survey
 import ../rules/target { Find }
@@ -11,6 +14,18 @@ pub table introduction(animal: Animal) -> Str {
   :bee    => "Your world is a mosaic. Red is dark, but you see ultraviolet, which is shown here as purple."
   :dog    => "You see in blues and yellows, so red and green look alike. But you can see into dark places."
   :snail  => "Everything is a gray blur, and only what's near has a shape. But hardly anywhere is too dark."
+}
+
+pub fn direction(gaze: Gaze) -> Text {
+  bearing = (gaze.bearing + degree / 2) / degree % 360
+  point = ["N", "NE", "E", "SE", "S", "SW", "W", "NW"][(bearing + 22) / 45 % 8]
+  tilt = (gaze.elevation.abs() + degree / 2) / degree
+  "{point} {bearing}°, {tilt}° {if gaze.elevation < 0 { "down" } else { "up" }}"
+}
+
+pub fn vantage(comparison: Comparison) -> Text {
+  span = in_degrees(comparison.gaze.span).to_fixed(0)
+  "From the {comparison.place.name}'s place: {direction(comparison.gaze)}, {span}° wide"
 }
 
 // This doesn't name the thing, since the visitor hasn't made it out.

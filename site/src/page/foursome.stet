@@ -1,0 +1,59 @@
+// A comparison's four pictures, each with a list of what those eyes catch.
+import browser
+import icons { Icon }
+import ../rules/animal { Animal }
+import ../rules/comparison { Comparison, Tally }
+import ./bar { icon_of }
+import ./collection
+import ./easel { Piece }
+import ./plate { plate_height, plate_width, whole_plate }
+import ./words
+
+const unpainted = "#2d3a30"
+
+pub view Foursome(comparison: Comparison) {
+  <div class="foursome">
+    for eyes in Animal.all {
+      <figure>
+        <canvas
+          key={comparison}
+          class="plate-{eyes.name}"
+          width={plate_width}
+          height={plate_height}
+          role="img"
+          aria-label="The view from the {comparison.place.name}'s place, through the {eyes.name}'s eyes"
+          on.mount={await paint(element, comparison, eyes)}
+        ></canvas>
+        <figcaption>
+          <b><Icon name={icon_of(eyes)}/>{eyes.title}</b>
+          <Catches tally={comparison.tally(eyes, collection.album)}/>
+          if plate.seen_by(eyes, comparison.gaze.span) != whole_plate {
+            <small>"Blind where it's hatched"</small>
+          }
+        </figcaption>
+      </figure>
+    }
+  </div>
+}
+
+view Catches(tally: Tally) {
+  <ul>
+    for find in tally.named { <li class="is-found">{words.describe(find).title}</li> }
+    if tally.not_found > 0 {
+      <li>"{tally.not_found} not found yet"</li>
+    } else if tally.named.is_empty() {
+      <li>"None of the twelve"</li>
+    }
+  </ul>
+}
+
+// The hatching is the canvas's background, which shows wherever nothing is painted.
+fn paint(canvas: HTMLCanvasElement, comparison: Comparison, eyes: Animal) {
+  seen = plate.seen_by(eyes, comparison.gaze.span)
+  pen = canvas.get_context("2d") else return
+  pen.fill_style = unpainted
+  pen.fill_rect(seen.left, seen.top, seen.right - seen.left, seen.bottom - seen.top)
+
+  pieces = seen.cut_up().map(it => Piece { shot: :patch(comparison, eyes, it), left: it.left, top: it.top })
+  await easel.paint(canvas, pieces)
+}
