@@ -54,6 +54,7 @@ fn paint(canvas: HTMLCanvasElement, comparison: Comparison, eyes: Animal) {
   pen.fill_style = unpainted
   pen.fill_rect(seen.left, seen.top, seen.right - seen.left, seen.bottom - seen.top)
 
-  pieces = seen.cut_up().map(it => Piece { shot: :patch(comparison, eyes, it), left: it.left, top: it.top })
+  pieces = seen.cut_up()
+    .map(it => Piece { shot: :patch(comparison, eyes, it), left: it.left, top: it.top })
   await easel.paint(canvas, pieces)
 }

@@ -64,7 +64,9 @@ pub view Stage() {
     if visitor.visit.outlined() is some(it) { <Outline around={it}/> }
     <div class="eyelids" class.is-shut={whereabouts.jump.running}></div>
     <Caption/>
-    <button class="compare" on.click={comparing.open()}><Icon name={icons.layout_grid}/>"Compare"</button>
+    <button class="compare" on.click={comparing.open()}>
+      <Icon name={icons.layout_grid}/>"Compare"
+    </button>
     <div class="zoom">
       <button
         aria-label="Zoom in"

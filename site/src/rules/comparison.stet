@@ -1,4 +1,5 @@
 // One view through all four pairs of eyes, and what each pair catches in it.
+import json { Json }
 import ./album { Album }
 import ./angle { turn_between }
 import ./animal { Animal }
@@ -10,6 +11,7 @@ import ./visit { Visit }
 
 // The gaze is one that the animal at `place` can take, though the other eyes may not.
 pub data Comparison { place: Animal, gaze: Gaze } where gaze.suits(place)
+pub Comparison is Json
 
 // What's written under a picture. A thing that isn't in the album is only counted.
 pub data Tally { named: List<Find>, not_found: Int }
@@ -18,6 +20,17 @@ pub fn Comparison.new(visit: Visit) -> Comparison {
   claim result.place == visit.animal and result.gaze == visit.gaze
 
   Comparison { place: visit.animal, gaze: visit.gaze }
+}
+
+// Zooming in and out again ends at 99.999°, so views that are under a pixel apart are the same.
+pub fn Comparison.is_same_view(self, other: Comparison) -> Bool {
+  claim result == are_the_same(self, other)
+
+  apart = max(
+    @gaze.offset_to(other.gaze.bearing, other.gaze.elevation),
+    (@gaze.span - other.gaze.span).abs(),
+  )
+  @place == other.place and apart <= min(@gaze.span, other.gaze.span) / 1000
 }
 
 pub fn Comparison.catches(self, eyes: Animal, find: Find) -> Bool {
@@ -64,4 +77,13 @@ spec fn shows(it: Sighting, eyes: Animal, gaze: Gaze) -> Bool {
   }
 
   2 * across <= gaze.span and 3 * up <= gaze.span and across <= reach and up <= reach
+}
+
+spec fn are_the_same(a: Comparison, b: Comparison) -> Bool {
+  around = (a.gaze.bearing - b.gaze.bearing).abs()
+  narrower = min(a.gaze.span, b.gaze.span)
+  a.place == b.place
+    and 1000 * min(around, 360_000 - around) <= narrower
+    and 1000 * (a.gaze.elevation - b.gaze.elevation).abs() <= narrower
+    and 1000 * (a.gaze.span - b.gaze.span).abs() <= narrower
 }

@@ -46,3 +46,11 @@ test "a tally names what's in the album, and counts the rest" {
   expect closer.tally(:dog, Album()) == Tally { named: [], not_found: 3 }
   expect closer.tally(:bee, album) == Tally { named: [], not_found: 0 }
 }
+
+test "zooming in and out again is the same view, but the smallest turn by a key isn't" {
+  expect from(:pigeon, 0, 0, 100_000).is_same_view(from(:pigeon, 359_999, 0, 99_999))
+  expect not from(:pigeon, 0, 0, 100_000).is_same_view(from(:dog, 0, 0, 100_000))
+  expect not from(:pigeon, 0, 0, 8000).is_same_view(from(:pigeon, 400, 0, 8000))
+  expect not from(:pigeon, 0, 0, 8000).is_same_view(from(:pigeon, 0, 400, 8000))
+  expect not from(:pigeon, 0, 0, 8000).is_same_view(from(:pigeon, 0, 0, 8779))
+}

@@ -1,4 +1,5 @@
 // Where the visitor is looking, and how closely.
+import json { Json }
 import ./angle { Bearing, degree, full_turn, turn_between }
 import ./animal { Animal }
 
@@ -9,6 +10,7 @@ pub type Span = Int where 0 < it <= full_turn
 
 // `span` is the angle that the longer side of the picture covers.
 pub data Gaze { bearing: Bearing, elevation: Elevation, span: Span }
+pub Gaze is Json
 
 // No animal sees wider than its field of view, or zooms in past its limit.
 pub fn Gaze.suits(self, animal: Animal) -> Bool { animal.closest <= @span <= animal.field }
