@@ -8,6 +8,7 @@ import ./page/compare_dialog { CompareDialog }
 import ./page/keys
 import ./page/notes { Notes }
 import ./page/ribbon { Ribbon }
+import ./page/snapshots
 import ./page/stage { Stage }
 import ./page/whereabouts
 import ./rules/album { Album }
@@ -18,8 +19,9 @@ const config = site.Config { base: "./", wasm: ["site/src/page/studio"] }
 // No handler or task makes a new visit, which would be a way into the pigeon without a jump.
 claim never uses Visit.new except [whereabouts.arrival]
 
-// The saved album changes in just two ways: by a discovery, and by her asking to empty it.
-claim never uses Storage.set except [collection.discover, collection.ask_to_empty]
+// The saved album changes in just two ways: by a discovery, and by her asking to empty it. All
+// else that's saved is a snapshot, and `snapshots.write` claims to touch just the one.
+claim never uses Storage.set except [collection.discover, collection.ask_to_empty, snapshots.write]
 claim never uses Album.new except [collection.saved, collection.ask_to_empty]
 
 view Page() {

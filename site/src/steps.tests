@@ -37,9 +37,11 @@ pub fn color_at(tab: BrowserTab, right: F64, up: F64) -> TestColor {
   tab.color_at(css("#view"), x, y)
 }
 
-// Whether the last of the four pictures in this part of the album has been begun.
+// Whether the last of the four pictures in this part of the album has been begun. That's the
+// snail's, which is gray.
 pub fn is_painted(tab: BrowserTab, part: Str) -> Bool {
-  tab.color_at(css("{part} figure:last-child canvas"), 1, 1).a == 255
+  color = tab.color_at(css("{part} figure:last-child canvas"), 1, 1)
+  color.a == 255 and color.r == color.g
 }
 
 // It takes smaller steps than `becomes_true`, so that little else is painted meanwhile.

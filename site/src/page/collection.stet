@@ -51,7 +51,7 @@ action reveal_soon(find: Find) {
 pub action ask_to_empty() {
   skip if running
 
-  detail = "Everything will be there to find again."
+  detail = "Everything will be there to find again. Any snapshots will stay."
   if await dialog.confirm(
     "Empty the album?",
     detail: detail,

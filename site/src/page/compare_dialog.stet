@@ -1,7 +1,10 @@
 // The present view, through all four pairs of eyes.
 import widgets/dialog
+import ../rules/comparison { Comparison }
 import ./comparing
 import ./foursome { Foursome }
+import ./snapshots { Outcome }
+import ./title_form { TitleForm }
 import ./words
 
 pub view CompareDialog() {
@@ -12,6 +15,20 @@ pub view CompareDialog() {
       <h2>"Four pairs of eyes " <span id="vantage">{words.vantage(comparison)}</span></h2>
       <button autofocus on.click={comparing.close()}>"Close"</button>
     </div>
-    <div class="pictures"><Foursome comparison={comparison}/></div>
+    <div class="pictures">
+      <Keep comparison={comparison}/>
+      <Foursome comparison={comparison}/>
+    </div>
   </dialog.Dialog>
+}
+
+view Keep(comparison: Comparison) {
+  var outcome: Outcome? = none
+
+  <TitleForm
+    present={snapshots.shelf.snapshot_of(comparison)?.snapshot.title else ""}
+    button="Keep"
+    outcome={edit @outcome}
+    on.save={@outcome = snapshots.keep(comparison, value)}
+  />
 }

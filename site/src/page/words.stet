@@ -4,10 +4,12 @@ import ../rules/angle { degree, in_degrees }
 import ../rules/animal { Animal }
 import ../rules/comparison { Comparison }
 import ../rules/gaze { Gaze }
+import ../rules/shelf { longest_title, most_snapshots }
 import ../rules/sight { Verdict }
 import ../rules/survey
 import ../rules/target { Find }
 import ../rules/visit { stepping_stone }
+import ./snapshots { Outcome }
 
 pub table introduction(animal: Animal) -> Str {
   :pigeon => "You see almost all the way around, in rich color and fine detail. But dark places are black to you."
@@ -26,6 +28,16 @@ pub fn direction(gaze: Gaze) -> Text {
 pub fn vantage(comparison: Comparison) -> Text {
   span = in_degrees(comparison.gaze.span).to_fixed(0)
   "From the {comparison.place.name}'s place: {direction(comparison.gaze)}, {span}° wide"
+}
+
+pub fn notice(of: Outcome) -> Text {
+  match of {
+    :kept => "Kept. It's in the album."
+    :retitled => "This view was already kept, and now has this title."
+    :too_long => "A title can have {longest_title} characters at most."
+    :full => "There are {most_snapshots} snapshots already, which is the most. Delete one in the album first."
+    :not_saved => "The browser couldn't save that. Its storage may be full or turned off."
+  }
 }
 
 // This doesn't name the thing, since the visitor hasn't made it out.

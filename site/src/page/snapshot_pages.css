@@ -1,0 +1,23 @@
+section {
+  display: grid;
+  grid-template-columns: minmax(0, 1fr);
+  gap: 28px;
+  padding-top: 24px;
+  border-top: 1px solid var(--edge);
+}
+
+article { display: grid; grid-template-columns: minmax(0, 1fr); gap: 12px; margin: 0; }
+header { display: flex; flex-wrap: wrap; align-items: center; gap: 4px 8px; }
+header div { flex: 1 1 16rem; min-width: 0; }
+
+/* A title shows just as it was typed. */
+h3 {
+  margin: 0;
+  font-size: 1.6rem;
+  font-weight: 500;
+  white-space: pre-wrap;
+  overflow-wrap: anywhere;
+}
+
+small { color: var(--muted-foreground); }
+p { margin: 0; }

@@ -1,0 +1,165 @@
+import test_tabs { BrowserTab, css, wait }
+import ../steps { click_at, is_painted, jump_into, lists, open_orchard, text_of, wait_for_paint }
+
+with test_tabs
+
+const none_of_them = "None of the twelve"
+const no_room = "There are 24 snapshots already, which is the most. Delete one in the album first."
+
+// Keeps the present view, and returns what the page says of that.
+fn keep(tab: BrowserTab, title: Str) -> Text {
+  tab.press("c")
+  tab.type("Title", title)
+  tab.click("Keep")
+  said = text_of(tab, "form [role=status]")
+  tab.press("escape")
+  said
+}
+
+fn titles(tab: BrowserTab) -> List<Text> { tab.texts(css(".snapshot h3")) }
+
+// Saves a snapshot from the pigeon's place, as another tab would. It faces ten times `number`.
+fn store(tab: BrowserTab, number: Int, is_heard: Bool = true) {
+  gaze = "\{\"bearing\":{number * 10_000},\"elevation\":-9000,\"span\":100000}"
+  comparison = "\{\"place\":\"pigeon\",\"gaze\":{gaze}}"
+  text = "\{\"number\":{number},\"title\":\"View {number}\",\"comparison\":{comparison}}"
+  tab.store(:local, "snapshot/{number}", text, is_heard: is_heard)
+}
+
+test "a snapshot outlasts a reload and a new album, and its lists follow the album" {
+  set_time_limit(240s)
+  tab = open_orchard()
+  expect keep(tab, "  Barn ") == "Kept. It's in the album."
+  expect text_of(tab, "#count") == "0/12"
+  for key in ["h", "enter"] { tab.press(key) }
+
+  wait(600ms)
+  expect text_of(tab, "dialog h3") == "Windfall apples" and tab.is_visible("See all")
+  tab.press("escape")
+  jump_into(tab, "dog")
+  wait(3s)
+  for _ in 0..4 { tab.press("left") }
+
+  wait(1s)
+  click_at(tab, -42, 18)  // The owl.
+  tab.reload()
+  tab.press("a")
+  expect text_of(tab, "#progress") == "2 of 12 found" and titles(tab) == ["Barn"]
+  expect text_of(tab, ".snapshot header small")
+    == "From the pigeon's place: N 8°, 9° down, 100° wide"
+  expect lists(tab, ".snapshot")
+    == ["Windfall apples", none_of_them, "A barn owl|1 not found yet", none_of_them]
+
+  tab.click("Start a new album")
+  tab.click("Empty it")
+  expect text_of(tab, "#progress") == "0 of 12 found" and titles(tab) == ["Barn"]
+  expect lists(tab, ".snapshot")
+    == ["1 not found yet", none_of_them, "2 not found yet", none_of_them]
+  expect tab.has_text(css("dialog"), "No discoveries yet.")
+}
+
+test "keeping the same view offers its title and only retitles it, even after zooming in and out" {
+  set_time_limit(120s)
+  tab = open_orchard()
+  _ = keep(tab, "Barn")
+  tab.press("+")
+  tab.press("c")
+  expect tab.value("Title") == ""
+  tab.click("Keep")
+  expect tab.value("Title") == "Untitled"
+  for key in ["escape", "-", "c"] { tab.press(key) }
+
+  expect tab.value("Title") == "Barn"
+  tab.press("escape")
+  expect keep(tab, "Red barn") == "This view was already kept, and now has this title."
+  tab.press("a")
+  expect titles(tab) == ["Untitled", "Red barn"]
+}
+
+test "a title that's too long is refused, and so is one that the browser can't save" {
+  set_time_limit(120s)
+  tab = open_orchard()
+  expect keep(tab, "x".repeat(41)) == "A title can have 40 characters at most."
+  tab.set_storage_full(true)
+  expect keep(tab, "Barn")
+    == "The browser couldn't save that. Its storage may be full or turned off."
+  tab.press("a")
+  expect titles(tab) == [] and tab.has_text(css("dialog"), "Nothing here yet.")
+  tab.press("escape")
+
+  tab.set_storage_full(false)
+  _ = keep(tab, " {"W".repeat(40)} ")
+  tab.press("a")
+  expect titles(tab) == ["W".repeat(40)] and not tab.overflows_horizontally(css("dialog"))
+}
+
+test "two tabs share their snapshots and discoveries, and a bad snapshot is left out alone" {
+  set_time_limit(240s)
+  (first, second) = (open_orchard(), open_orchard())
+  _ = keep(first, "Barn")
+  first.press("a")
+  second.press("+")
+  wait(1s)
+  click_at(second, 3.8, -7.8)  // The ball.
+  wait(600ms)
+  second.press("escape")
+  _ = keep(second, "Ball")
+  second.press("a")
+  for tab in [first, second] {
+    expect text_of(tab, "dialog h3") == "A blue ball|Ball|Barn" and tab.count(css("#left-out")) == 0
+  }
+
+  for key in first.stored_keys(:local) {
+    text = try first.stored(:local, key)
+    first.store(
+      :local,
+      key,
+      if text.contains("Barn") {
+        text.replace("pigeon", "snail").replace("100000", "320000")
+      } else {
+        text
+      },
+    )
+  }
+
+  first.reload()
+  first.press("a")
+  expect text_of(first, "dialog h3") == "A blue ball|Ball"
+  expect text_of(first, "#left-out") == "1 snapshot couldn't be read."
+}
+
+test "a tab that has missed the others' snapshots loses none of them, and keeps to the limit" {
+  set_time_limit(120s)
+  tab = open_orchard()
+  for number in 1..=23 { store(tab, number, is_heard: false) }
+
+  _ = keep(tab, "Mine")
+  expect tab.stored_keys(:local).size == 24
+  tab.store(:local, "snapshot/1", none)
+  store(tab, 30, is_heard: false)
+  tab.press("+")
+  expect keep(tab, "One too many") == no_room
+  tab.press("a")
+  expect titles(tab)[..3] == ["View 30", "Mine", "View 23"] and titles(tab).size == 24
+}
+
+test "the snapshot that's on screen is painted first, from its own place, and then the rest" {
+  set_time_limit(240s)
+  tab = open_orchard()
+  jump_into(tab, "dog")
+  for number in 0..3 { store(tab, number) }
+
+  tab.press("a")
+  tab.scroll_by(css("dialog"), 0, 100_000)
+  wait_for_paint(tab, ".snapshot:nth-of-type(3)")
+  expect not is_painted(tab, ".snapshot:nth-of-type(1)")
+  expect not is_painted(tab, ".snapshot:nth-of-type(2)")
+  wait(4s)
+  expect is_painted(tab, ".snapshot:nth-of-type(1)") and is_painted(tab, ".snapshot:nth-of-type(2)")
+
+  // The oldest faces north, so the barn is 4.5° right of the middle and 6° above it.
+  canvas = css(".snapshot:nth-of-type(3) .plate-pigeon")
+  width = tab.bounding_box(canvas).width
+  barn = tab.color_at(canvas, width * 0.545, width * (1.0 / 3.0 - 0.06))
+  expect barn.r > 2 * barn.g
+}
