@@ -24,6 +24,9 @@ claim never uses Visit.new except [whereabouts.arrival]
 claim never uses Storage.set except [collection.discover, collection.ask_to_empty, snapshots.write]
 claim never uses Album.new except [collection.saved, collection.ask_to_empty]
 
+// A snapshot is deleted only by the function that asks her first.
+claim never uses snapshots.write except [snapshots.save, snapshots.ask_to_delete]
+
 view Page() {
   <main class="app dark" on.keydown={keys.press(event)}>
     <Bar/>

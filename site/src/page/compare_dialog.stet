@@ -27,8 +27,9 @@ view Keep(comparison: Comparison) {
 
   <TitleForm
     present={snapshots.shelf.snapshot_of(comparison)?.snapshot.title else ""}
-    button="Keep"
     outcome={edit @outcome}
     on.save={@outcome = snapshots.keep(comparison, value)}
-  />
+  >
+    <button class="primary">"Keep"</button>
+  </TitleForm>
 }

@@ -4,6 +4,7 @@ section {
   gap: 28px;
   padding-top: 24px;
   border-top: 1px solid var(--edge);
+  outline: none;
 }
 
 article { display: grid; grid-template-columns: minmax(0, 1fr); gap: 12px; margin: 0; }

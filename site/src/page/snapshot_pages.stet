@@ -1,14 +1,16 @@
 // The part of the album that has the snapshots.
+import widgets/dialog
 import ../rules/shelf { Filed, most_snapshots }
 import ./foursome { Foursome }
-import ./snapshots
+import ./snapshots { Outcome }
+import ./title_form { TitleForm }
 import ./words
 
 pub view SnapshotPages() {
   live shelf = snapshots.shelf
 
   if @shelf.filed.is_empty() and @shelf.left_out == 0 { return }
-  <section id="snapshots" aria-label="Snapshots">
+  <section aria-label="Snapshots" tabindex="-1">
     <h2>"Snapshots " <span id="kept">"{@shelf.filed.size} of {most_snapshots} kept"</span></h2>
     if @shelf.left_out > 0 {
       <p id="left-out" class="alert warning">
@@ -20,13 +22,53 @@ pub view SnapshotPages() {
 }
 
 view SnapshotPage(filed: Filed) {
+  var is_retitling = false
+  var is_stuck = false
+
   <article class="snapshot">
     <header>
       <div>
         <h3>{filed.snapshot.title}</h3>
         <small>{words.vantage(filed.snapshot.comparison)}</small>
       </div>
+      <button
+        class="ghost"
+        aria-label="Retitle {filed.snapshot.title}"
+        on.click={@is_retitling = true}
+      >
+        "Retitle"
+      </button>
+      <button
+        class="ghost"
+        aria-label="Delete {filed.snapshot.title}"
+        on.click={@is_stuck = not await snapshots.ask_to_delete(filed)}
+      >
+        "Delete"
+      </button>
     </header>
+    if @is_stuck {
+      <p class="alert danger" role="alert">"The browser couldn't delete it."</p>
+    }
     <Foursome comparison={filed.snapshot.comparison}/>
+    if @is_retitling {
+      <Retitle filed={filed} on.close={@is_retitling = false}/>
+    }
   </article>
+}
+
+view Retitle(filed: Filed, on.close) {
+  var outcome: Outcome? = none
+
+  fn save(typed: Str) {
+    result = snapshots.retitle(filed.id, typed)
+    if result is some(:retitled) { on.close() } else { @outcome = result }
+  }
+
+  <dialog.Dialog aria-label="Retitle" on.close={on.close()}>
+    <h2>"Retitle the snapshot"</h2>
+    <TitleForm present={filed.snapshot.title} outcome={edit @outcome} on.save={save(value)}>
+      <button class="primary">"Save"</button>
+      <button type="button" on.click={on.close()}>"Cancel"</button>
+    </TitleForm>
+  </dialog.Dialog>
 }

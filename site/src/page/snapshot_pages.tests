@@ -67,6 +67,9 @@ test "keeping the same view offers its title and only retitles it, even after zo
   expect tab.value("Title") == ""
   tab.click("Keep")
   expect tab.value("Title") == "Untitled"
+  tab.type("Title", "  ")
+  tab.press("enter")
+  expect tab.value("Title") == "Untitled"
   for key in ["escape", "-", "c"] { tab.press(key) }
 
   expect tab.value("Title") == "Barn"
@@ -162,4 +165,100 @@ test "the snapshot that's on screen is painted first, from its own place, and th
   width = tab.bounding_box(canvas).width
   barn = tab.color_at(canvas, width * 0.545, width * (1.0 / 3.0 - 0.06))
   expect barn.r > 2 * barn.g
+}
+
+test "there's room for 24, retitling takes none, and deleting asks first and makes room" {
+  set_time_limit(240s)
+  tab = open_orchard()
+  for number in 1..=24 {
+    expect keep(tab, if number == 1 { "   " } else { "View {number}" })
+      == "Kept. It's in the album."
+    tab.press("right")
+  }
+
+  expect keep(tab, "View 25") == no_room
+  newer = List.filled_by(23, i => "View {24 - i}")
+  tab.press("a")
+  expect titles(tab) == newer + ["Untitled"] and text_of(tab, "#kept") == "24 of 24 kept"
+
+  // This title has markup, and every shortcut that's a character.
+  typed = "<b>a hatch</b> + c"
+  tab.reload()
+  _ = keep(tab, typed)
+  expect tab.count(css("dialog")) == 0
+  expect text_of(tab, "#direction") == "N 8°, 9° down" and text_of(tab, "#span") == "100°"
+  tab.press("a")
+  expect titles(tab) == newer + [typed]
+
+  tab.click("Delete View 24")
+  tab.click("Cancel")
+  expect titles(tab) == newer + [typed]
+  tab.click("Delete View 24")
+  tab.click("Delete it")
+  expect titles(tab) == newer[1..] + [typed]
+  tab.press("escape")
+  for _ in 0..24 { tab.press("right") }
+
+  expect keep(tab, "View 25") == "Kept. It's in the album."
+}
+
+test "retitling changes one title and nothing else, unless it's refused or canceled" {
+  set_time_limit(120s)
+  tab = open_orchard()
+  for number in 1..=2 { store(tab, number) }
+
+  tab.press("a")
+  tab.click("Retitle View 1")
+  expect tab.value("Title") == "View 1" and tab.is_focused("Title")
+  tab.type("Title", "x".repeat(41))
+  tab.press("enter")
+  expect tab.is_visible("A title can have 40 characters at most.")
+  tab.press("escape")
+  expect titles(tab) == ["View 2", "View 1"]
+
+  tab.click("Retitle View 1")
+  tab.type("Title", " A much longer title ")
+  tab.set_storage_full(true)
+  tab.click("Save")
+  expect tab.has_text(css("form"), "The browser couldn't save that.")
+  expect titles(tab) == ["View 2", "View 1"]
+  tab.set_storage_full(false)
+  tab.click("Save")
+  expect tab.count(css("dialog")) == 1
+  tab.reload()
+  tab.press("a")
+  expect titles(tab) == ["View 2", "A much longer title"]
+}
+
+test "while one tab asks about a snapshot, another's changes are neither lost nor undone" {
+  set_time_limit(120s)
+  tab = open_orchard()
+  tab.store(:local, "album", `{"entries":[{"find":"ball","finder":"pigeon"}]}`)
+  for number in 1..=3 { store(tab, number) }
+
+  tab.press("a")
+  tab.click("Delete View 2")
+  store(tab, 4)
+  store(tab, 5, is_heard: false)
+  tab.click("Delete it")
+  expect titles(tab) == ["View 5", "View 4", "View 3", "View 1"]
+
+  tab.click("Retitle View 3")
+  tab.store(:local, "snapshot/3", none, is_heard: false)
+  tab.click("Save")
+  expect text_of(tab, "dialog h3") == "A blue ball|View 5|View 4|View 1"
+  expect tab.stored_keys(:local) == ["album", "snapshot/1", "snapshot/4", "snapshot/5"]
+}
+
+test "no shortcut works behind the album once its last snapshot is deleted" {
+  set_time_limit(120s)
+  tab = open_orchard()
+  store(tab, 1)
+  tab.press("a")
+  tab.click("Delete View 1")
+  tab.click("Delete it")
+  for key in ["c", "+", "left"] { tab.press(key) }
+
+  expect tab.has_text(css("dialog"), "Nothing here yet.")
+  expect text_of(tab, "#direction") == "N 8°, 9° down" and text_of(tab, "#span") == "100°"
 }

@@ -4,6 +4,7 @@
 import json
 import page
 import storage
+import widgets/dialog
 import ../rules/comparison { Comparison }
 import ../rules/shelf { Filed, Shelf, title_from }
 
@@ -31,6 +32,20 @@ pub fn keep(comparison: Comparison, typed: Str) -> Outcome {
   filed = @shelf.keeping(comparison, title, new_id) else return :full
   if not save(filed) { return :not_saved }
   if filed.id == new_id { :kept } else { :retitled }
+}
+
+// It's none if another tab has deleted the snapshot, which then stays deleted.
+pub fn retitle(id: Str, typed: Str) -> Outcome? {
+  title = title_from(typed) else return Outcome.too_long
+  catch_up()
+  filed = try @shelf.filed.first_where(it => it.id == id)
+  if save(filed.retitled(title)) { Outcome.retitled } else { Outcome.not_saved }
+}
+
+// Returns false if she said yes, and the browser refused.
+pub fn ask_to_delete(take filed: Filed) -> Bool {
+  is_sure = await dialog.confirm("Delete this snapshot?", detail: filed.snapshot.title, accept: "Delete it", is_destructive: true)
+  not is_sure or write(filed.id, none)
 }
 
 fn save(filed: Filed) -> Bool { write(filed.id, json.encode(filed.snapshot)) }

@@ -1,9 +1,9 @@
-// A field for a snapshot's title, with its button, and what came of pressing that.
+// A field for a snapshot's title, with the caller's buttons, and what came of saving it.
 import ./snapshots { Outcome }
 import ./words
 
 // The field offers the `present` title until she types another. Typing clears the `outcome`.
-pub view TitleForm(present: Str, button: Str, edit outcome: Outcome?, on.save: Text) {
+pub view TitleForm(present: Str, edit outcome: Outcome?, on.save: Text, children: view()) {
   var typed: Text? = none
 
   live title: Text = @typed else present
@@ -25,7 +25,7 @@ pub view TitleForm(present: Str, button: Str, edit outcome: Outcome?, on.save: T
         @outcome = none
       }
     />
-    <button class="primary">{button}</button>
+    children()
     <p role="status" class.is-refusal={not @is_saved}>
       if @outcome is some(it) { {words.notice(it)} }
     </p>
