@@ -20,5 +20,6 @@ h3 {
   overflow-wrap: anywhere;
 }
 
+dialog h2 { margin-bottom: 14px; }
 small { color: var(--muted-foreground); }
 p { margin: 0; }
