@@ -31,7 +31,13 @@ pub fn paint(canvas: HTMLCanvasElement, take pieces: List<Piece>) {
   id = @jobs_begun
   @jobs_begun += 1
   @jobs[id] = Job { shots: pieces.map(piece => piece.shot) }
-  on_exit(() => finish(id))
+  on_exit(() => {
+    finish(id)
+
+    // A full album has 144 canvases, whose pixels would otherwise outlast it.
+    canvas.width = 0
+  })
+
   IntersectionObserver(changes => {
     for change in changes { set_on_screen(id, change.is_intersecting) }
   }).observe(canvas)
@@ -43,6 +49,7 @@ pub fn paint(canvas: HTMLCanvasElement, take pieces: List<Piece>) {
   }
 
   finish(id)
+  await until false  // It's stopped when the canvas goes.
 }
 
 fn set_on_screen(id: Int, is_on_screen: Bool) {

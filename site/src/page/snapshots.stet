@@ -44,7 +44,12 @@ pub fn retitle(id: Str, typed: Str) -> Outcome? {
 
 // Returns false if she said yes, and the browser refused.
 pub fn ask_to_delete(take filed: Filed) -> Bool {
-  is_sure = await dialog.confirm("Delete this snapshot?", detail: filed.snapshot.title, accept: "Delete it", is_destructive: true)
+  is_sure = await dialog.confirm(
+    "Delete this snapshot?",
+    detail: filed.snapshot.title,
+    accept: "Delete it",
+    is_destructive: true,
+  )
   not is_sure or write(filed.id, none)
 }
 
