@@ -8,7 +8,7 @@ Any view can be compared in the same way, and kept as a snapshot.
 It's written in Stet, whose pages are experimental. It has been tried only in Chromium.
 
     stet run --watch    # serves it at http://127.0.0.1:8080
-    stet test           # needs Chromium, and takes about four minutes
+    stet test           # needs Chromium, and takes about five minutes
     stet prove
     stet release        # writes the site to site/dist
 
@@ -127,24 +127,42 @@ where each can be retitled, or deleted after a question. Pictures on screen are 
 - The rules give a thing to outline exactly when it's the one picked and it's made out.
 - There's a hint until the album is full. It points only at what can be made out, and at a new
   discovery after two hinted jumps at most.
+- Each animal can find exactly what it could when the first albums were saved, so no saved discovery
+  has gone bad.
+- A comparison's list has exactly what the rule above gives. It names only what's in the album, and
+  counts the rest.
+- The snapshots that are shown are 24 at most, in order, and no two are the same view. A saved one
+  that can be read is left out only as a repeat or for lack of room, and all that are left out are
+  counted.
+- Keeping is refused for lack of room exactly when the view is new and there are 24. The same view
+  changes only its snapshot's title. A new one gets the id that's offered, and comes last in order,
+  unless a saved number was made the largest Int by hand.
+- A title that's accepted is what was typed, trimmed, or "Untitled" if that's blank.
+- Saving or deleting a snapshot writes only the key for its id, and never the album's.
 
 **Proved** of the pictures:
 
 - Every ray of an animal's picture starts at that animal's eye, as the survey's rays do. Every ray of
-  an album picture starts at the finder's. All go into the worker's one scene.
+  a discovery's picture starts at the finder's, and of a comparison's at its one place. All go into
+  the worker's one scene.
 - No picture uses the receptors of any animal but the one that it was ordered for.
+- The part of a comparison's picture that's marked out for painting has exactly the pixels that are
+  wholly within the eye's field of view, and no patch that's cut from it reaches outside it.
 
-That says where the rays start and whose receptors are used. Their directions, their light, the
-picture's sharpness and its pixels are only tested.
+That says where the rays start, whose receptors are used and which pixels may be painted. The rays'
+directions and light, the picture's sharpness, and what the page does paint are only tested. So are
+the sky and ground past straight up and down, which take no rays.
 
 **Checked by the compiler,** for every handler and task, by app.stet and package.stet:
 
 - Only one small file, whereabouts.stet, can make a visit, jump, or change where you are.
 - The album is saved in just two places: a discovery, and "Start a new album".
+- Nothing else is saved but snapshots, and the one function that deletes one is the one that asks.
 - Only the orchard's own code builds a scene, and the tracer uses no animal's receptors.
 
 **Checked as it runs:** a saved album with a repeat, or with something that its finder couldn't make
-out, isn't loaded at all. One that was written by hand and keeps those rules is.
+out, isn't loaded at all. One that was written by hand and keeps those rules is. A saved
+snapshot can't be read if its title, direction or zoom breaks the rules.
 
 **Only tested:**
 
@@ -153,8 +171,15 @@ out, isn't loaded at all. One that was written by hand and keeps those rules is.
   it, a test draws the thing's tiles with it and without it. It has to be in the survey's box and
   of the survey's size, and to change the picture by 12% or more exactly when it can be made out.
 - That the page puts the right picture in each place. Tests read back the main picture and the strip
-  for every animal, and one discovery's four pictures, and hold each against a plain painting from
-  every animal's place through every animal's eyes.
+  for every animal, and the four pictures of one discovery and one comparison, and hold each against
+  a plain painting from every animal's place through every animal's eyes.
+- That a comparison's four pictures have one direction and scale, and are left clear where they're
+  blind. The hatching behind them was only looked at, as was the shape of the toadstools.
+- That nothing moves her while a comparison is open, which is checked after every event of every page
+  test, and that nothing is discovered meanwhile.
+- That a title is refused only for its length, that a snapshot reads back as it was saved, and that
+  the page acts on the right snapshot, shares them between tabs, and asks before it deletes one.
+- That pictures on screen are painted first.
 - That an open album keeps up with another tab's changes, and is blank only if it's empty.
 - That surfaces have the same colors for all, since a ray brings the same light whichever animal it's
   for. And each eye's colors and blur.
@@ -171,22 +196,29 @@ The stories in the album are neither proved nor tested.
 
 | Folder | What's in it |
 |-|-|
-| site/src/rules | The eyes, the survey, jumps and the album, with the claims |
+| site/src/rules | The eyes, the survey, jumps, the album, comparisons and snapshots, with the claims |
 | site/src/scene | A small ray tracer, with light in four bands |
 | site/src/orchard | The orchard's shapes, and the measuring of them |
 | site/src/page | The views, and the workers that trace the picture in tiles, as Wasm |
 
 The picture is drawn on a 2D canvas. A new view starts blurred, and takes a few seconds to sharpen
-on four cores.
+on four cores. A comparison's pictures are 720 by 480 in any window, which limits the pigeon's
+sharpness in a view wider than 29°, and the dog's past 144°. They take under a second. A full album
+with 24 snapshots takes about 25 seconds to finish, and about 600 MB more while it's open, in
+Chromium with no GPU.
+
+Each snapshot is saved under its own key, "snapshot/" and a random id, and not by `storage.records`,
+which shows a change before it knows whether it could be saved.
 
 After changing the scene or an eye, write the survey again, or a test will fail. `stet prove` then
 says whether every animal and discovery can still be reached. The saved album's claim reads the
-survey, so a change to it has to be accepted too. The claims in sight.stet and gaze.stet repeat each
-eye's numbers on purpose, so change those along with the tables here.
+survey, so a change to it has to be accepted too. The claims in sight.stet, gaze.stet and
+comparison.stet repeat each eye's numbers on purpose, so change those along with the tables here.
 
     stet run scripts/survey.stet && stet check --fix && stet accept
 
 The page uses Stet's look, icons, dialog, shortcuts, tooltips and extra/gestures. It leaves
 extra/zoomable, which is for a picture with edges, while this one wraps around and is traced again
 as it's zoomed. It leaves toasts, which covered the picture, so the caption gives the messages. And
-it leaves extra/data_table, since the album is rows of pictures with nothing to sort or filter.
+it leaves extra/data_table, since the album is rows of pictures with nothing to sort or filter, and
+tabs, so that opening the album shows discoveries and snapshots together.
