@@ -157,7 +157,7 @@ the sky and ground past straight up and down, which take no rays.
 
 - Only one small file, whereabouts.stet, can make a visit, jump, or change where you are.
 - The album is saved in just two places: a discovery, and "Start a new album".
-- Nothing else is saved but snapshots, and the one function that deletes one is the one that asks.
+- Nothing else is saved but snapshots, and those in just two places: saving one, and deleting one.
 - Only the orchard's own code builds a scene, and the tracer uses no animal's receptors.
 
 **Checked as it runs:** a saved album with a repeat, or with something that its finder couldn't make

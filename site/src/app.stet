@@ -24,7 +24,7 @@ claim never uses Visit.new except [whereabouts.arrival]
 claim never uses Storage.set except [collection.discover, collection.ask_to_empty, snapshots.write]
 claim never uses Album.new except [collection.saved, collection.ask_to_empty]
 
-// A snapshot is deleted only by the function that asks her first.
+// A snapshot changes in just two ways too: by being saved, and by her asking to delete it.
 claim never uses snapshots.write except [snapshots.save, snapshots.ask_to_delete]
 
 view Page() {
