@@ -8,7 +8,7 @@ Any view can be compared in the same way, and kept as a snapshot.
 It's written in Stet, whose pages are experimental. It has been tried only in Chromium.
 
     stet run --watch    # serves it at http://127.0.0.1:8080
-    stet test           # needs Chromium, and takes about five minutes
+    stet test           # needs Chromium, and takes about four minutes
     stet prove
     stet release        # writes the site to site/dist
 
