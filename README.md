@@ -3,7 +3,8 @@
 One orchard, seen through the eyes of a pigeon, a bee, a dog and a snail. You begin as the pigeon.
 Look around, jump into any animal that you can make out, and find twelve things, most of which only
 one of them can see. The album shows each discovery side by side through all four pairs of eyes.
-Any view can be compared in the same way, and kept as a snapshot.
+Any view can be compared in the same way, and kept as a snapshot. The album can take you back to
+either.
 
 It's written in Stet, whose pages are experimental. It has been tried only in Chromium.
 
@@ -23,6 +24,9 @@ It's written in Stet, whose pages are experimental. It has been tried only in Ch
 | Be shown what's next | Hint | H |
 | See the view through all four pairs of eyes | Compare | C |
 | Open the album | Album | A |
+| Open it at a thing that you've found | See it in the album | Enter, as above |
+| Skip to its snapshots, if it has any | Snapshots, in the whole album's top bar | |
+| Go back to a snapshot or a discovery | Go there, in the album | |
 
 A double click zooms unless its first click jumps or makes a discovery.
 
@@ -105,6 +109,22 @@ where each can be retitled, or deleted after a question. Pictures on screen are 
   Of two of the same view, or of more than 24, it's the newer that's left out. Its text stays in the
   browser, and takes up none of the 24 places.
 - Nothing done to one snapshot loses another, or a discovery.
+
+### Going back
+
+*Go there* closes the album and takes you back. For a snapshot you end as the animal whose place it's
+from, with the direction and zoom that were kept. For a discovery you end as its finder, with the
+thing centered and zoomed as a hint would show it. The picture is then on screen and has the
+keyboard's focus. What's in the middle is outlined and captioned as usual, and acted on only when
+you ask.
+
+- It ends at the very view that a snapshot kept, so keeping that again only retitles it.
+- It never makes a discovery, and changes nothing that's saved.
+- It's no exception to the rule for jumps. To reach another animal it turns you to that one and
+  jumps, by way of a third if it can't be made out, as the bee can't by the pigeon. One jump takes
+  about half a second, and two take under two seconds. With no jump to make, you're there at once.
+- On the way, as in any blink, you can't jump, discover or compare, and turning doesn't change where
+  you end. Another Go there takes over, once any jump that has begun has landed.
 
 ### What's proved, and what's tested
 
