@@ -41,7 +41,7 @@ test "the pigeon finds the windfalls, and the album shows that the dog would los
   tab.click("Keep looking")
   click_at(tab, 0, 0)
   expect text_of(tab, "#caption") == "Windfall apples."
-  tab.click("Compare eyes")
+  tab.click("See it in the album")
   expect text_of(tab, "#progress") == "1 of 12 found"
   tab.reload()
   expect text_of(tab, "#count") == "1/12"

@@ -28,7 +28,7 @@ fn offer(focus: Focus?) -> Text? {
   match (it.verdict, it.target) {
     (:needs_zoom, _) => "Look closer"
     (:clear, :animal(_)) => "Borrow its eyes"
-    (:clear, :find(find)) if collection.album.has(find) => "Compare eyes"
+    (:clear, :find(find)) if collection.album.has(find) => "See it in the album"
     (:clear, :find(_)) => "Add to album"
     else => none
   }
