@@ -9,7 +9,8 @@ section {
 
 article { display: grid; grid-template-columns: minmax(0, 1fr); gap: 12px; margin: 0; }
 header { display: flex; flex-wrap: wrap; align-items: center; gap: 4px 8px; }
-header div { flex: 1 1 16rem; min-width: 0; }
+.title { flex: 1 1 16rem; min-width: 0; }
+.buttons { display: flex; gap: 8px; }
 
 /* A title shows just as it was typed. */
 h3 {

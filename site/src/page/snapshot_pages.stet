@@ -27,24 +27,26 @@ view SnapshotPage(filed: Filed) {
 
   <article class="snapshot">
     <header>
-      <div>
+      <div class="title">
         <h3>{filed.snapshot.title}</h3>
         <small>{words.vantage(filed.snapshot.comparison)}</small>
       </div>
-      <button
-        class="ghost"
-        aria-label="Retitle {filed.snapshot.title}"
-        on.click={@is_retitling = true}
-      >
-        "Retitle"
-      </button>
-      <button
-        class="ghost"
-        aria-label="Delete {filed.snapshot.title}"
-        on.click={@is_stuck = not await snapshots.ask_to_delete(filed)}
-      >
-        "Delete"
-      </button>
+      <div class="buttons">
+        <button
+          class="ghost"
+          aria-label="Retitle {filed.snapshot.title}"
+          on.click={@is_retitling = true}
+        >
+          "Retitle"
+        </button>
+        <button
+          class="ghost"
+          aria-label="Delete {filed.snapshot.title}"
+          on.click={@is_stuck = not await snapshots.ask_to_delete(filed)}
+        >
+          "Delete"
+        </button>
+      </div>
     </header>
     if @is_stuck {
       <p class="alert danger" role="alert">"The browser couldn't delete it."</p>

@@ -96,6 +96,20 @@ test "a title that's too long is refused, and so is one that the browser can't s
   expect titles(tab) == ["W".repeat(40)] and not tab.overflows_horizontally(css("dialog"))
 }
 
+test "a snapshot's buttons stay in one row on any phone, beside a long title or below it" {
+  set_time_limit(120s)
+  tab = open_orchard()
+  _ = keep(tab, "A rather long title that fills the space")
+  tab.press("a")
+  for width in [320, 360, 390, 430, 568] {
+    tab.resize(width, 480)
+    first = tab.bounding_box(css(".snapshot button:first-of-type"))
+    last = tab.bounding_box(css(".snapshot button:last-of-type"))
+    expect (width, first.y) == (width, last.y)
+    expect not tab.overflows_horizontally(css("dialog"))
+  }
+}
+
 test "two tabs share their snapshots and discoveries, and a bad snapshot is left out alone" {
   set_time_limit(240s)
   (first, second) = (open_orchard(), open_orchard())
