@@ -18,6 +18,9 @@ pub view AlbumDialog() {
       if collection.opening != :whole and (@count > 1 or @has_snapshots) {
         <button class="ghost" on.click={collection.open(:whole)}>"See all"</button>
       }
+      if collection.opening == :whole and @has_snapshots {
+        <button class="ghost" on.click={snapshot_pages.skip_to()}>"Snapshots"</button>
+      }
       <button class="primary" autofocus on.click={collection.open(:closed)}>"Keep looking"</button>
     </div>
     <div class="pages">

@@ -5,6 +5,7 @@ section {
   padding-top: 24px;
   border-top: 1px solid var(--edge);
   outline: none;
+  scroll-margin-top: 5rem;  /* This clears the album's top bar, even when that wraps. */
 }
 
 article { display: grid; grid-template-columns: minmax(0, 1fr); gap: 12px; margin: 0; }

@@ -6,11 +6,17 @@ import ./snapshots { Outcome }
 import ./title_form { TitleForm }
 import ./words
 
+// The keyboard comes along, so that Tab goes on from the snapshots.
+pub fn skip_to() {
+  Window.focus("snapshots")
+  Window.scroll_to("snapshots")
+}
+
 pub view SnapshotPages() {
   live shelf = snapshots.shelf
 
   if @shelf.filed.is_empty() and @shelf.left_out == 0 { return }
-  <section aria-label="Snapshots" tabindex="-1">
+  <section id="snapshots" aria-label="Snapshots" tabindex="-1">
     <h2>"Snapshots " <span id="kept">"{@shelf.filed.size} of {most_snapshots} kept"</span></h2>
     if @shelf.left_out > 0 {
       <p id="left-out" class="alert warning">

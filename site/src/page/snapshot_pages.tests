@@ -1,5 +1,7 @@
-import test_tabs { BrowserTab, css, wait }
-import ../steps { click_at, is_painted, jump_into, lists, open_orchard, text_of, wait_for_paint }
+import test_tabs { BrowserTab, css, role, wait }
+import ../steps {
+  click_at, full_album, is_painted, jump_into, lists, open_orchard, text_of, wait_for_paint,
+}
 
 with test_tabs
 
@@ -275,4 +277,41 @@ test "no shortcut works behind the album once its last snapshot is deleted" {
 
   expect tab.has_text(css("dialog"), "Nothing here yet.")
   expect text_of(tab, "#direction") == "N 8°, 9° down" and text_of(tab, "#span") == "100°"
+}
+
+test "the album has a Snapshots button only when it's open whole, and has some" {
+  set_time_limit(120s)
+  tab = open_orchard()
+  tab.store(:local, "album", `{"entries":[{"find":"ball","finder":"pigeon"}]}`)
+  tab.press("a")
+  expect text_of(tab, ".top button") == "Keep looking"
+  tab.store(:local, "snapshot/bad", "unreadable")
+  expect text_of(tab, ".top button") == "Keep looking"
+  store(tab, 1)
+  expect text_of(tab, ".top button") == "Snapshots|Keep looking"
+  tab.press("escape")
+  tab.click("A blue ball")
+  expect text_of(tab, ".top button") == "See all|Keep looking"
+}
+
+test "Snapshots brings their heading to just below the top bar, from above or below" {
+  set_time_limit(240s)
+  tab = open_orchard()
+  tab.store(:local, "album", full_album)
+  for number in 1..=3 { store(tab, number) }
+
+  tab.press("a")
+  for width in [320, 390, 900] {
+    tab.resize(width, 480)
+    for far in [-100_000.0, 100_000.0] {
+      tab.scroll_by(css("dialog"), 0, far)
+      tab.click(role(:button, "Snapshots"))
+      (bar, heading) = (tab.bounding_box(css(".top")), tab.bounding_box(css("#snapshots h2")))
+      expect 0.0 <= heading.y - (bar.y + bar.height) < 60.0
+      expect not tab.overflows_horizontally(css("dialog"))
+    }
+  }
+
+  tab.press("tab")
+  expect tab.is_focused(css(".snapshot:first-of-type button:first-of-type"))
 }
