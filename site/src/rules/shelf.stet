@@ -109,3 +109,11 @@ pub fn Shelf.keeping(self, comparison: Comparison, title: Title, new_id: Str) ->
 pub fn Filed.retitled(self, title: Title) -> Filed {
   Filed { ..self, snapshot: Snapshot { ..@snapshot, title } }
 }
+
+// Keeping a snapshot's very view retitles that one and no neighbor, even with no room for another.
+pub proof fn keeping_again_only_retitles(shelf: Shelf, title: Title, new_id: Str) {
+  claim every it in shelf.filed {
+    shelf.keeping(it.snapshot.comparison, title, new_id)
+      == Filed { id: it.id, snapshot: Snapshot { ..it.snapshot, title } }
+  }
+}

@@ -1,6 +1,7 @@
 // Whose eyes the visitor has, where she's looking, and where she can jump to.
 import ./angle { degree }
 import ./animal { Animal }
+import ./comparison { Comparison }
 import ./gaze { Gaze }
 import ./sight { Sighting, Verdict, is_in_the_box, meets_the_rule }
 import ./survey
@@ -178,4 +179,33 @@ pub fn stepping_stone(from: Animal, to: Animal) -> Animal {
 // Wherever the visitor is, and however she's looking, two jumps are enough to reach any animal.
 pub proof fn every_animal_can_be_reached(visit: Visit, goal: Animal) {
   claim visit.after_jump(stepping_stone(visit.animal, goal)).after_jump(goal).animal == goal
+}
+
+// Turns to the next animal on the way to a view, and returns that animal, for her to jump into.
+// Once she's in the view's own animal, it turns to the view and returns none.
+pub fn Visit.head_for(edit self, goal: Comparison) -> Animal? {
+  claim @animal == old @animal
+  claim (result is none) == (@animal == goal.place)
+  claim if result is some(next) { @makes_out(:animal(next)) } else { @gaze == goal.gaze }
+
+  if @animal == goal.place {
+    @gaze = goal.gaze
+    return none
+  }
+
+  next = stepping_stone(@animal, goal.place)
+  @face(:animal(next))
+  next
+}
+
+// The visit after heading for a view, and trying any jump that's called for.
+fn Visit.after_leg(self, goal: Comparison) -> Visit {
+  var visit = self
+  if visit.head_for(goal) is some(next) { _ = visit.jump(next) }
+  visit
+}
+
+// Wherever she is, two jumps and a turn are enough to bring her to exactly any view.
+pub proof fn every_view_can_be_reached(visit: Visit, goal: Comparison) {
+  claim Comparison(visit.after_leg(goal).after_leg(goal).after_leg(goal)) == goal
 }
