@@ -1,5 +1,5 @@
 import test_tabs { BoundingBox, BrowserTab, TestColor, css, wait }
-import ./steps { click_at, color_at, host, jump_into, move_to, open_orchard, point, text_of }
+import ./steps { click_at, clues, color_at, host, jump_into, move_to, open_orchard, point, text_of }
 
 with test_tabs
 
@@ -291,11 +291,6 @@ test "the outline is drawn around the dog, wherever that is on the screen" {
   expect (outline.y + outline.height / 2.0 - picture.y).is_near(y, 2)
   brown = color_at(tab, -5.5, -4)
   expect brown.r > brown.g > brown.b
-}
-
-// What the page says of the thing in the middle, the button that it offers, and the outlines drawn.
-fn clues(tab: BrowserTab) -> (Text, Text, Int) {
-  (text_of(tab, "#caption"), text_of(tab, ".caption button"), tab.count(css(".stage .outline")))
 }
 
 test "nothing is outlined or named until it's made out" {

@@ -61,10 +61,25 @@ pub fn lists(tab: BrowserTab, part: Str) -> List<Text> {
 
 pub fn host(tab: BrowserTab) -> Text { text_of(tab, "nav [aria-current]") }
 
+// What the page says of the thing in the middle, the button that it offers, and the outlines drawn.
+pub fn clues(tab: BrowserTab) -> (Text, Text, Int) {
+  (text_of(tab, "#caption"), text_of(tab, ".caption button"), tab.count(css(".stage .outline")))
+}
+
 pub fn jump_into(tab: BrowserTab, animal: Str) {
   tab.click("Look for the {animal}")
   tab.click("Borrow its eyes")
   wait(500ms)
+}
+
+// Keeps the present view, and returns what the page says of that.
+pub fn keep(tab: BrowserTab, title: Str) -> Text {
+  tab.press("c")
+  tab.type("Title", title)
+  tab.click("Keep")
+  said = text_of(tab, "form [role=status]")
+  tab.press("escape")
+  said
 }
 
 // A full album, as the page saved it before there were snapshots, or domes on the toadstools.

@@ -1,13 +1,14 @@
 // The comparison that's open, if there is one.
 import ../rules/comparison { Comparison }
 import ./collection
+import ./visitor
 import ./whereabouts
 
 pub var shown: Comparison? = none
 
 pub fn open() {
   // A jump that's under way would land behind it, and closing wouldn't leave her as she was.
-  if whereabouts.jump.running { return }
+  if visitor.is_on_her_way { return }
 
   // Nor may a discovery that she has just made open the album over it.
   collection.open(:closed)

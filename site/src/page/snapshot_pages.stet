@@ -4,6 +4,7 @@ import ../rules/shelf { Filed, most_snapshots }
 import ./foursome { Foursome }
 import ./snapshots { Outcome }
 import ./title_form { TitleForm }
+import ./visitor
 import ./words
 
 // The keyboard comes along, so that Tab goes on from the snapshots.
@@ -38,6 +39,12 @@ view SnapshotPage(filed: Filed) {
         <small>{words.vantage(filed.snapshot.comparison)}</small>
       </div>
       <div class="buttons">
+        <button
+          aria-label="Go there: {filed.snapshot.title}"
+          on.click={visitor.go_to(filed.snapshot.comparison)}
+        >
+          "Go there"
+        </button>
         <button
           class="ghost"
           aria-label="Retitle {filed.snapshot.title}"

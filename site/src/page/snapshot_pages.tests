@@ -1,22 +1,12 @@
 import test_tabs { BrowserTab, css, role, wait }
 import ../steps {
-  click_at, full_album, is_painted, jump_into, lists, open_orchard, text_of, wait_for_paint,
+  click_at, full_album, is_painted, jump_into, keep, lists, open_orchard, text_of, wait_for_paint,
 }
 
 with test_tabs
 
 const none_of_them = "None of the twelve"
 const no_room = "There are 24 snapshots already, which is the most. Delete one in the album first."
-
-// Keeps the present view, and returns what the page says of that.
-fn keep(tab: BrowserTab, title: Str) -> Text {
-  tab.press("c")
-  tab.type("Title", title)
-  tab.click("Keep")
-  said = text_of(tab, "form [role=status]")
-  tab.press("escape")
-  said
-}
 
 fn titles(tab: BrowserTab) -> List<Text> { tab.texts(css(".snapshot h3")) }
 

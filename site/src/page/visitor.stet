@@ -1,6 +1,7 @@
 // The things that the visitor can do.
 import ../rules/angle { from_degrees }
 import ../rules/animal { Animal }
+import ../rules/comparison { Comparison }
 import ../rules/target { Target }
 import ../rules/visit { can_make_out }
 import ./camera { Camera }
@@ -8,8 +9,12 @@ import ./collection
 import ./whereabouts
 import ./words
 
+// Between two jumps she waits this long, which is what the eyelids take to open, in stage.css.
+const stopover = 700ms
+
 pub live visit = whereabouts.visit
 pub live focus = @visit.focus()
+pub live is_on_her_way = whereabouts.jump.running or go_to.running
 
 // Why the last thing that she asked for was refused. It's shown until she moves.
 pub var refusal: Text? = none
@@ -45,9 +50,32 @@ fn zoom_to(span: Int) {
   whereabouts.look(@visit.gaze.bearing, @visit.gaze.elevation, span)
 }
 
-// Turns to a target, and leaves the keyboard on the picture, where Enter takes the next step.
 pub fn face(target: Target) {
   whereabouts.face(target)
+  show_picture()
+}
+
+// Closes the album, and takes her to a view by the jumps that she could have made herself.
+pub action go_to(goal: Comparison) {
+  restart if running
+
+  claim never uses collection.discover
+  claim never uses Storage.set
+
+  collection.open(:closed)
+  show_picture()
+
+  // A jump that has begun would land after she had arrived, and carry her off again.
+  await until not whereabouts.jump.running
+  while whereabouts.head_for(goal) is some(next) {
+    whereabouts.jump(next)
+    await until not whereabouts.jump.running
+    if whereabouts.head_for(goal) is not none { await sleep(stopover) }
+  }
+}
+
+// Leaves the keyboard on the picture, where Enter takes the next step.
+fn show_picture() {
   @refusal = none
   Window.focus("view")
   Window.scroll_into_view("view")
@@ -68,7 +96,7 @@ pub fn look_for(animal: Animal) {
 // Does whatever the thing in the middle of the view invites.
 pub fn act() {
   it = @focus else return
-  if whereabouts.jump.running { return }
+  if @is_on_her_way { return }
   match (it.verdict, it.target) {
     (:needs_zoom, target) => face(target)
     (:clear, :animal(animal)) => whereabouts.jump(animal)

@@ -1,6 +1,7 @@
 // Whose eyes the visitor has, and where she's looking. Only this file can change that, so it's kept
 // small: it turns her and it jumps, by the rules' own methods, and does nothing else.
 import ../rules/animal { Animal }
+import ../rules/comparison { Comparison }
 import ../rules/target { Target }
 import ../rules/visit { Visit }
 
@@ -20,6 +21,8 @@ fn arrival() -> Visit { Visit() }
 pub fn look(bearing: Int, elevation: Int, span: Int) { @visit.look(bearing, elevation, span) }
 
 pub fn face(target: Target) { @visit.face(target) }
+
+pub fn head_for(goal: Comparison) -> Animal? { @visit.head_for(goal) }
 
 // The jump is judged at once, and takes effect while the eyes are shut.
 pub action jump(to: Animal) {

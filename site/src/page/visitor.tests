@@ -1,0 +1,176 @@
+import test_tabs { BrowserTab, css, role, wait }
+import ../steps { click_at, clues, full_album, host, jump_into, keep, open_orchard, text_of }
+
+with test_tabs
+
+fn place(tab: BrowserTab) -> Text {
+  "{host(tab)}, {text_of(tab, "#direction")}, {text_of(tab, "#span")}"
+}
+
+fn all_saved(tab: BrowserTab) -> List<(Text, Text?)> {
+  tab.stored_keys(:local).map(key => (key, tab.stored(:local, key)))
+}
+
+fn go_there(tab: BrowserTab, title: Str) {
+  tab.click("Open the album")
+  tab.click("Go there: {title}")
+}
+
+// Saves a snapshot such as "bee 9", which is from the bee's place and faces 90°.
+fn store(tab: BrowserTab, animal: Str, number: Int) {
+  gaze = "\{\"bearing\":{number * 10_000},\"elevation\":30000,\"span\":100000}"
+  comparison = "\{\"place\":\"{animal}\",\"gaze\":{gaze}}"
+  text = "\{\"number\":{number},\"title\":\"{animal} {number}\",\"comparison\":{comparison}}"
+  tab.store(:local, "snapshot/{number}", text)
+}
+
+test "Go there ends at the view that was kept, so keeping it again only retitles it" {
+  set_time_limit(120s)
+  tab = open_orchard()
+  for key in ["+", "right", "right", "right", "right"] { tab.press(key) }
+
+  _ = keep(tab, "Woodpile")
+  tab.reload()
+  go_there(tab, "Woodpile")
+  expect tab.count(css("dialog")) == 0 and tab.is_focused(css("#view"))
+  expect place(tab) == "Pigeon, N 21°, 9° down, 67°"
+  tab.press("c")
+  expect tab.value("Title") == "Woodpile"
+  tab.click("Keep")
+  for key in ["escape", "a"] { tab.press(key) }
+
+  expect text_of(tab, "#kept") == "1 of 24 kept"
+}
+
+test "Go there by Enter discovers nothing, even if it's held, until Enter is pressed again" {
+  set_time_limit(120s)
+  tab = open_orchard()
+  tab.press("h")
+  _ = keep(tab, "Red")
+  tab.reload()
+  tab.click("Open the album")
+  tab.focus("Go there: Red")
+  tab.key_down("enter")
+  wait(500ms)
+  tab.key_repeat("enter")
+  tab.key_up("enter")
+  wait(1s)
+  expect place(tab) == "Pigeon, NW 334°, 24° down, 33°" and text_of(tab, "#count") == "0/12"
+  expect clues(tab) == ("You've spotted something.", "Add to album", 1)
+  tab.press("enter")
+  expect text_of(tab, "#count") == "1/12"
+}
+
+test "going to a view of the dog only offers the jump, and clears an earlier refusal" {
+  set_time_limit(120s)
+  tab = open_orchard()
+  tab.click("Look for the dog")
+  _ = keep(tab, "Dog")
+  tab.reload()
+  for _ in 0..2 {
+    go_there(tab, "Dog")
+    wait(1s)
+    expect place(tab) == "Pigeon, N 4°, 22° down, 78°"
+    expect clues(tab) == ("You can make out the dog.", "Borrow its eyes", 1)
+    tab.click("Look for the bee")
+  }
+}
+
+test "Go there changes nothing that's saved" {
+  set_time_limit(120s)
+  tab = open_orchard()
+  jump_into(tab, "snail")
+  tab.press("+")
+  _ = keep(tab, "Low")
+  for key in ["-", "left", "left", "up"] { tab.press(key) }
+
+  before = all_saved(tab)
+  go_there(tab, "Low")
+  wait(1s)
+  expect place(tab) == "Snail, NE 56°, 3° up, 93°"
+  expect all_saved(tab) == before and before.size == 1
+}
+
+test "the pigeon gets to the bee's view by way of the dog, which is seen to make out the bee" {
+  set_time_limit(120s)
+  tab = open_orchard()
+  store(tab, "bee", 9)
+  before = all_saved(tab)
+  go_there(tab, "bee 9")
+  expect host(tab) == "Pigeon" and text_of(tab, "#caption") == "You can make out the dog."
+  wait(800ms)
+  expect host(tab) == "Dog" and text_of(tab, "#caption") == "You can make out the bee."
+  wait(1s)
+  expect place(tab) == "Bee, E 90°, 30° up, 100°" and tab.is_focused(css("#view"))
+  expect all_saved(tab) == before
+}
+
+test "nothing that she does between two jumps discovers, compares or changes where she ends" {
+  set_time_limit(120s)
+  tab = open_orchard()
+  store(tab, "bee", 9)
+  go_there(tab, "bee 9")
+  wait(600ms)
+  for key in ["h", "enter", "c"] { tab.press(key) }
+
+  expect host(tab) == "Dog" and text_of(tab, "#caption") == "You've spotted something."
+  wait(700ms)
+  for key in ["left", "+"] { tab.press(key) }
+
+  wait(1s)
+  expect place(tab) == "Bee, E 90°, 30° up, 100°"
+  expect text_of(tab, "#count") == "0/12" and tab.count(css("dialog")) == 0
+}
+
+test "Go there takes over from a jump, or from another Go there at any point on the way" {
+  set_time_limit(240s)
+  tab = open_orchard()
+  store(tab, "bee", 9)
+  store(tab, "pigeon", 18)
+  tab.click("Look for the dog")
+  tab.press("enter")
+  go_there(tab, "pigeon 18")
+  wait(1s)
+  expect place(tab) == "Pigeon, S 180°, 30° up, 100°"
+
+  // These fall in the first blink, between the two, and in the second.
+  for delay in [200ms, 800ms, 1400ms] {
+    go_there(tab, "bee 9")
+    wait(delay)
+    go_there(tab, "pigeon 18")
+    wait(2500ms)
+    expect (delay, place(tab)) == (delay, "Pigeon, S 180°, 30° up, 100°")
+  }
+}
+
+fn is_on_screen(tab: BrowserTab, target: Str, top: F64 = -1.0) -> Bool {
+  box = tab.bounding_box(target)
+  box.x >= 0.0 and box.x + box.width <= 390.0 and box.y > top and box.y + box.height < 801.0
+}
+
+test "on a phone with everything full, she skips to a snapshot, and goes to the whole picture" {
+  set_time_limit(240s)
+  title = "A rather long title that fills the space"
+  tab = open_orchard()
+  tab.resize(390, 800)
+  tab.store(:local, "album", full_album)
+  for number in 1..=23 { store(tab, "dog", number) }
+
+  _ = keep(tab, title)
+  tab.scroll_by(css("aside"), 0, 100_000)
+  expect not is_on_screen(tab, css("#view"))
+  tab.press("a")
+  expect text_of(tab, "#kept") == "24 of 24 kept"
+  tab.click(role(:button, "Snapshots"))
+  bar = tab.bounding_box(css(".top"))
+  expect is_on_screen(tab, css("h3", text: title), top: bar.y + bar.height)
+  row = tab.bounding_box("Go there: {title}").y
+  for button in ["Go there: {title}", "Retitle {title}", "Delete {title}"] {
+    expect is_on_screen(tab, button) and tab.bounding_box(button).y == row
+  }
+
+  expect not tab.overflows_horizontally(css("dialog"))
+  expect not tab.overflows_horizontally(css("html"))
+  tab.click("Go there: {title}")
+  expect is_on_screen(tab, css("#view")) and tab.is_focused(css("#view"))
+}
