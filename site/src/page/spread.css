@@ -1,13 +1,13 @@
 article { display: grid; gap: 12px; margin: 0; }
 
 header {
-  display: flex;
-  flex-wrap: wrap;
-  align-items: baseline;
-  justify-content: space-between;
+  display: grid;
+  grid-template-columns: minmax(0, 1fr) auto;
+  align-items: center;
   gap: 0 16px;
 }
 
+button { grid-area: 1 / 2 / 3; }
 h3 { margin: 0; font-size: 1.6rem; font-weight: 500; }
 small, .outcome { color: var(--muted-foreground); }
 p { margin: 0; line-height: 1.5; }

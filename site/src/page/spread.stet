@@ -3,20 +3,26 @@ import browser
 import icons { Icon }
 import ../rules/album { Entry }
 import ../rules/animal { Animal }
+import ../rules/comparison { Comparison }
 import ../rules/survey
 import ./bar { icon_of }
 import ./easel { Piece }
 import ./shot { portrait_pixels }
+import ./visitor
 import ./words
 
 pub view Spread(entry: Entry) {
   description = words.describe(entry.find)
   sighting = survey.sighting(entry.finder, :find(entry.find)) else return
+  goal = Comparison.of_discovery(entry) else return
 
   <article>
     <header>
       <h3>{description.title}</h3>
       <small>"Found by the {entry.finder.name}, and seen here from where it was"</small>
+      <button aria-label="Go there: {description.title}" on.click={visitor.go_to(goal)}>
+        "Go there"
+      </button>
     </header>
     <div class="portraits">
       for eyes in Animal.all {

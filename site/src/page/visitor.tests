@@ -143,6 +143,48 @@ test "Go there takes over from a jump, or from another Go there at any point on 
   }
 }
 
+test "Go there centers a discovery, which is outlined and named, and the album stays closed" {
+  set_time_limit(120s)
+  tab = open_orchard()
+  click_at(tab, 29.5, 8.9)
+  for label in ["Look closer", "Add to album"] { tab.click(label) }
+
+  wait(600ms)
+  tab.click("Keep looking")
+  for key in ["-", "up"] {
+    for _ in 0..10 { tab.press(key) }
+  }
+
+  expect place(tab) == "Pigeon, NE 37°, 70° up, 320°"
+  go_there(tab, "A ladybird")
+  wait(1s)
+  expect place(tab) == "Pigeon, NE 37°, 0° down, 8°"
+  expect clues(tab) == ("A ladybird.", "See it in the album", 1)
+  expect tab.count(css("dialog")) == 0 and text_of(tab, "#count") == "1/12"
+
+  // It's the same from an album that's open at the one discovery.
+  for label in ["See it in the album", "Go there: A ladybird"] { tab.click(label) }
+
+  expect tab.count(css("dialog")) == 0 and tab.is_focused(css("#view"))
+}
+
+test "Go there on the ball ends in the dog that found it, though the pigeon can make it out" {
+  set_time_limit(120s)
+  tab = open_orchard()
+  jump_into(tab, "dog")
+  wait(3s)
+  click_at(tab, -40, 10)
+  wait(1s)
+  click_at(tab, -19, -21)
+  tab.reload()
+  tab.click("Look for the dog")
+  before = all_saved(tab)
+  go_there(tab, "A blue ball")
+  wait(500ms)
+  expect place(tab) == "Dog, N 21°, 15° down, 46°" and tab.is_focused(css("#view"))
+  expect clues(tab) == ("A blue ball.", "See it in the album", 1) and all_saved(tab) == before
+}
+
 fn is_on_screen(tab: BrowserTab, target: Str, top: F64 = -1.0) -> Bool {
   box = tab.bounding_box(target)
   box.x >= 0.0 and box.x + box.width <= 390.0 and box.y > top and box.y + box.height < 801.0

@@ -1,12 +1,12 @@
 // One view through all four pairs of eyes, and what each pair catches in it.
 import json { Json }
-import ./album { Album }
+import ./album { Album, Entry }
 import ./angle { turn_between }
 import ./animal { Animal }
 import ./gaze { Gaze }
 import ./sight { Sighting, meets_the_limits }
 import ./survey
-import ./target { Find }
+import ./target { Find, Target }
 import ./visit { Visit }
 
 // The gaze is one that the animal at `place` can take, though the other eyes may not.
@@ -20,6 +20,36 @@ pub fn Comparison.new(visit: Visit) -> Comparison {
   claim result.place == visit.animal and result.gaze == visit.gaze
 
   Comparison { place: visit.animal, gaze: visit.gaze }
+}
+
+// The view of a discovery that a hint would give its finder. It's none only for an entry that no
+// album can have.
+pub fn Comparison.of_discovery(entry: Entry) -> Comparison? {
+  sighting = try survey.sighting(entry.finder, :find(entry.find))
+  Comparison { place: entry.finder, gaze: sighting.framed_for(entry.finder) }
+}
+
+// Each discovery has a view, which is its finder's, is centered on it, and is just as a hint turns
+// her.
+pub proof fn a_discovery_is_shown_as_by_a_hint(album: Album, entry: Entry, visit: Visit) {
+  require album.entries.has(entry) and visit.animal == entry.finder
+  claim Comparison.of_discovery(entry) == Comparison(after_facing(visit, entry.find))
+  claim Comparison.of_discovery(entry) is some(shown)
+    and survey.sighting(entry.finder, :find(entry.find)) is some(it)
+    and (shown.gaze.bearing, shown.gaze.elevation) == (it.bearing, it.elevation)
+}
+
+spec fn after_facing(visit: Visit, find: Find) -> Visit {
+  var after = visit
+  after.face(:find(find))
+  after
+}
+
+// She never goes back to a discovery and finds a speck there, or has a neighbor picked in its
+// place.
+pub proof fn a_discovery_is_made_out_again(album: Album, entry: Entry, visit: Visit) {
+  require album.entries.has(entry) and Comparison.of_discovery(entry) == Comparison(visit)
+  claim visit.makes_out(:find(entry.find)) and visit.focus()?.target == Target.find(entry.find)
 }
 
 // Zooming in and out again ends at 99.999°, so views that are under a pixel apart are the same.
