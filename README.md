@@ -125,6 +125,7 @@ you ask.
   about half a second, and two take under two seconds. With no jump to make, you're there at once.
 - On the way, as in any blink, you can't jump, discover or compare, and turning doesn't change where
   you end. Another Go there takes over, once any jump that has begun has landed.
+- A double click on it counts once: for half a second, another click on that spot does nothing.
 
 ### What's proved, and what's tested
 

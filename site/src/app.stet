@@ -5,6 +5,7 @@ import ./page/album_dialog { AlbumDialog }
 import ./page/bar { Bar }
 import ./page/collection
 import ./page/compare_dialog { CompareDialog }
+import ./page/go_there { ClickShield }
 import ./page/keys
 import ./page/notes { Notes }
 import ./page/ribbon { Ribbon }
@@ -34,6 +35,7 @@ view Page() {
     <Ribbon/>
     <Notes/>
     <AlbumDialog/>
+    <ClickShield/>
     <CompareDialog/>
     <dialog.ConfirmDialog/>
     <tooltips.Tooltips/>

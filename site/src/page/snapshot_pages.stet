@@ -2,9 +2,9 @@
 import widgets/dialog
 import ../rules/shelf { Filed, most_snapshots }
 import ./foursome { Foursome }
+import ./go_there { GoThere }
 import ./snapshots { Outcome }
 import ./title_form { TitleForm }
-import ./visitor
 import ./words
 
 // The keyboard comes along, so that Tab goes on from the snapshots.
@@ -39,12 +39,7 @@ view SnapshotPage(filed: Filed) {
         <small>{words.vantage(filed.snapshot.comparison)}</small>
       </div>
       <div class="buttons">
-        <button
-          aria-label="Go there: {filed.snapshot.title}"
-          on.click={visitor.go_to(filed.snapshot.comparison)}
-        >
-          "Go there"
-        </button>
+        <GoThere title={filed.snapshot.title} goal={filed.snapshot.comparison}/>
         <button
           class="ghost"
           aria-label="Retitle {filed.snapshot.title}"

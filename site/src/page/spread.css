@@ -7,7 +7,6 @@ header {
   gap: 0 16px;
 }
 
-button { grid-area: 1 / 2 / 3; }
 h3 { margin: 0; font-size: 1.6rem; font-weight: 500; }
 small, .outcome { color: var(--muted-foreground); }
 p { margin: 0; line-height: 1.5; }

@@ -7,8 +7,8 @@ import ../rules/comparison { Comparison }
 import ../rules/survey
 import ./bar { icon_of }
 import ./easel { Piece }
+import ./go_there { GoThere }
 import ./shot { portrait_pixels }
-import ./visitor
 import ./words
 
 pub view Spread(entry: Entry) {
@@ -18,11 +18,11 @@ pub view Spread(entry: Entry) {
 
   <article>
     <header>
-      <h3>{description.title}</h3>
-      <small>"Found by the {entry.finder.name}, and seen here from where it was"</small>
-      <button aria-label="Go there: {description.title}" on.click={visitor.go_to(goal)}>
-        "Go there"
-      </button>
+      <div>
+        <h3>{description.title}</h3>
+        <small>"Found by the {entry.finder.name}, and seen here from where it was"</small>
+      </div>
+      <GoThere title={description.title} goal={goal}/>
     </header>
     <div class="portraits">
       for eyes in Animal.all {

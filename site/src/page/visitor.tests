@@ -185,6 +185,27 @@ test "Go there on the ball ends in the dog that found it, though the pigeon can 
   expect clues(tab) == ("A blue ball.", "See it in the album", 1) and all_saved(tab) == before
 }
 
+test "the second click of a double click on Go there doesn't fall on the picture behind it" {
+  set_time_limit(120s)
+  tab = open_orchard()
+  tab.store(:local, "album", `{"entries":[{"find":"ball","finder":"pigeon"}]}`)
+  tab.click("Open the album")
+  tab.point_at("Go there: A blue ball", 5, 30)
+  for _ in 0..2 {
+    tab.pointer_down()
+    tab.pointer_up()
+    wait(150ms)
+  }
+
+  wait(500ms)
+  expect place(tab) == "Pigeon, N 12°, 17° down, 18°" and tab.is_focused(css("#view"))
+
+  // A later click there is her own.
+  tab.pointer_down()
+  tab.pointer_up()
+  expect text_of(tab, "#direction") != "N 12°, 17° down"
+}
+
 fn is_on_screen(tab: BrowserTab, target: Str, top: F64 = -1.0) -> Bool {
   box = tab.bounding_box(target)
   box.x >= 0.0 and box.x + box.width <= 390.0 and box.y > top and box.y + box.height < 801.0
