@@ -237,3 +237,29 @@ test "on a phone with everything full, she skips to a snapshot, and goes to the 
   tab.click("Go there: {title}")
   expect is_on_screen(tab, css("#view")) and tab.is_focused(css("#view"))
 }
+
+test "the picture ends on screen and focused after two jumps, from an album that the notes opened" {
+  set_time_limit(240s)
+  tab = open_orchard()
+  tab.resize(390, 800)
+  tab.store(:local, "album", full_album)
+  tab.click("A blue ball")
+  expect not is_on_screen(tab, css("#view"))
+  for label in ["See all", "Go there: A crab spider"] { tab.click(label) }
+
+  wait(1800ms)
+  expect place(tab) == "Bee, E 104°, 17° down, 117°"
+  expect is_on_screen(tab, css("#view")) and tab.is_focused(css("#view"))
+}
+
+test "she still arrives if the album is opened on the way, and another tab deletes the snapshot" {
+  set_time_limit(120s)
+  tab = open_orchard()
+  store(tab, "bee", 9)
+  go_there(tab, "bee 9")
+  tab.press("a")
+  tab.store(:local, "snapshot/9", none)
+  wait(1800ms)
+  tab.click("Keep looking")
+  expect place(tab) == "Bee, E 90°, 30° up, 100°" and all_saved(tab) == []
+}
