@@ -4,7 +4,7 @@ One orchard, seen through the eyes of a pigeon, a bee, a dog and a snail. You be
 Look around, jump into any animal that you can make out, and find twelve things, most of which only
 one of them can see. The album shows each discovery side by side through all four pairs of eyes.
 Any view can be compared in the same way, and kept as a snapshot. The album can take you back to
-either.
+any discovery or snapshot.
 
 It's written in Stet, whose pages are experimental. It has been tried only in Chromium.
 
@@ -160,6 +160,11 @@ you ask.
   unless a saved number was made the largest Int by hand.
 - A title that's accepted is what was typed, trimmed, or "Untitled" if that's blank.
 - Saving or deleting a snapshot writes only the key for its id, and never the album's.
+- The way that Go there follows ends at exactly the view's animal, direction and zoom, from anywhere,
+  after two jumps at most. Each is into an animal that you're then making out.
+- Keeping a snapshot's very view changes only that snapshot's title, even when there are 24.
+- Each discovery in an album has a view to go back to. It's the finder's, is centered on the thing, and
+  is the one that a hint's turn gives. In it the thing is made out and picked.
 
 **Proved** of the pictures:
 
@@ -179,6 +184,7 @@ the sky and ground past straight up and down, which take no rays.
 - Only one small file, whereabouts.stet, can make a visit, jump, or change where you are.
 - The album is saved in just two places: a discovery, and "Start a new album".
 - Nothing else is saved but snapshots, and those in just two places: saving one, and deleting one.
+- The action behind Go there makes no discovery and saves nothing. That claim is in visitor.stet.
 - Only the orchard's own code builds a scene, and the tracer uses no animal's receptors.
 
 **Checked as it runs:** a saved album with a repeat, or with something that its finder couldn't make
@@ -200,6 +206,8 @@ snapshot can't be read if its title, direction or zoom breaks the rules.
   test, and that nothing is discovered meanwhile.
 - That a title is refused only for its length, that a snapshot reads back as it was saved, and that
   the page acts on the right snapshot, shares them between tabs, and asks before it deletes one.
+- That Go there follows that way to the right view, whatever is pressed meanwhile, closes the album,
+  and leaves the picture on screen with the focus.
 - That pictures on screen are painted first.
 - That an open album keeps up with another tab's changes, and is blank only if it's empty.
 - That surfaces have the same colors for all, since a ray brings the same light whichever animal it's
