@@ -129,62 +129,66 @@ you ask.
 
 ### What's proved, and what's tested
 
-**Proved** of the rules, taking the survey as given:
+The proofs are about the rules, and take the survey as given. That the page calls the right rule for
+each click or key, and shows its answer, is only tested. REVIEWS.md has two cases where it goes
+wrong: a double click that closes a comparison or the album, and a drag during Go there.
 
-- A thing is made out exactly when the rule above says so, with those numbers. So nothing hidden, too
-  small or too faint is, at any zoom, and nor is anything whose center is 30° or more from the middle
-  of the view, across or up or down.
+**Proved** of looking, jumping and discovering:
+
+- A thing is made out exactly when the rule above says so, with those numbers. So nothing is made out
+  that's hidden, too small or too faint, or whose center is 30° or more from the middle of the view,
+  across or up or down.
 - Turning and zooming go where they're asked to, and stop exactly at the limits above.
-- A jump succeeds exactly when the other animal is made out, and a refused one changes nothing. No
-  method of a visit, even a later one, moves you into an animal that you weren't making out.
-- A discovery goes into the album exactly when it's made out and isn't there yet. No album holds a
-  repeat, or something that its finder's eyes couldn't make out, and no method of an album loses or
-  alters an entry.
-- Every animal can be reached from any other, whichever way you're looking, with at most two
-  jumps.
+- If the eyes are good enough for a thing, then aiming anywhere in its box picks it, at any zoom.
+- A thing is outlined exactly when it's the one picked and it's made out.
+- A jump that you try succeeds exactly when you make out the other animal, and a refused one changes
+  nothing. No other rule can move you into an animal that you weren't making out.
+- Every animal can be reached from any other in two jumps at most, whichever way you're looking.
+- A thing that you try to add goes into the album exactly when it's made out and isn't there yet.
+  Adding it loses or alters no other.
+- No album holds a repeat, or something that its finder's eyes couldn't make out.
 - Each of the twelve things can be made out by some animal, and each animal has one that no other
   can make out from its own place.
-- If the eyes are good enough for a thing, then aiming anywhere in its box picks it, at any zoom.
-- The rules give a thing to outline exactly when it's the one picked and it's made out.
-- There's a hint until the album is full. It points only at what can be made out, and at a new
-  discovery after two hinted jumps at most.
 - Each animal can find exactly what it could when the first albums were saved, so no saved discovery
   has gone bad.
-- A comparison's list has exactly what the rule above gives. It names only what's in the album, and
+- There's a hint until the album is full, and it points only at what your eyes are good enough for.
+  After two hinted jumps at most, it points at something new.
+
+**Proved** of comparisons, snapshots and going back:
+
+- A comparison's list has exactly what those eyes catch. It names only what's in the album, and
   counts the rest.
-- The snapshots that are shown are 24 at most, in order, and no two are the same view. A saved one
-  that can be read is left out only as a repeat or for lack of room, and all that are left out are
-  counted.
-- Keeping is refused for lack of room exactly when the view is new and there are 24. The same view
-  changes only its snapshot's title. A new one gets the id that's offered, and comes last in order,
-  unless a saved number was made the largest Int by hand.
+- The album has 24 snapshots at most, and no two are the same view.
+- A snapshot that has been read from the browser is left out only as a repeat or for lack of room.
+  All that are left out are counted, including those that couldn't be read.
+- Keeping is refused for lack of room exactly when the view is new and there are 24.
+- A new view is kept with its title, as the newest snapshot, unless the saved order was changed by
+  hand.
+- Keeping a snapshot's view again changes only its title, even when there are 24.
 - A title that's accepted is what was typed, trimmed, or "Untitled" if that's blank.
-- Saving or deleting a snapshot writes only the key for its id, and never the album's.
-- The way that Go there follows ends at exactly the view's animal, direction and zoom, from anywhere,
-  after two jumps at most. Each is into an animal that you're then making out.
-- Keeping a snapshot's very view changes only that snapshot's title, even when there are 24.
-- Each discovery in an album has a view to go back to. It's the finder's, is centered on the thing, and
-  is the one that a hint's turn gives. In it the thing is made out and picked.
+- Saving or deleting a snapshot touches only what's saved under its id, and never the discoveries.
+- From anywhere, the route for Go there ends at exactly the view's animal, direction and zoom. It has
+  two jumps at most, each into an animal that you're then making out.
+- Each discovery has a view to go back to, which is the one that a hint would give its finder. In it
+  the thing is centered, made out and picked.
 
 **Proved** of the pictures:
 
-- Every ray of an animal's picture starts at that animal's eye, as the survey's rays do. Every ray of
-  a discovery's picture starts at the finder's, and of a comparison's at its one place. All go into
-  the worker's one scene.
-- No picture uses the receptors of any animal but the one that it was ordered for.
-- The part of a comparison's picture that's marked out for painting has exactly the pixels that are
-  wholly within the eye's field of view, and no patch that's cut from it reaches outside it.
+- Every picture is traced in the one scene, from the right eye: an animal's view from its own, as the
+  survey is, a discovery from its finder's, and a comparison from its one place.
+- A picture that's meant for one animal's eyes uses no other's receptors.
+- The part of a comparison's picture that's set aside for painting has exactly the pixels that are
+  wholly within that eye's field of view.
 
-That says where the rays start, whose receptors are used and which pixels may be painted. The rays'
-directions and light, the picture's sharpness, and what the page does paint are only tested. So are
-the sky and ground past straight up and down, which take no rays.
+Which way a picture faces, its light and sharpness, and what the page does paint are only tested. So
+are the sky and ground past straight up and down.
 
-**Checked by the compiler,** for every handler and task, by app.stet and package.stet:
+**Checked by the compiler,** for the whole page:
 
-- Only one small file, whereabouts.stet, can make a visit, jump, or change where you are.
+- Only one small file, whereabouts.stet, can change which animal you are, or where you look.
 - The album is saved in just two places: a discovery, and "Start a new album".
 - Nothing else is saved but snapshots, and those in just two places: saving one, and deleting one.
-- The action behind Go there makes no discovery and saves nothing. That claim is in visitor.stet.
+- The action behind Go there makes no discovery and saves nothing.
 - Only the orchard's own code builds a scene, and the tracer uses no animal's receptors.
 
 **Checked as it runs:** a saved album with a repeat, or with something that its finder couldn't make
@@ -202,12 +206,14 @@ snapshot can't be read if its title, direction or zoom breaks the rules.
   a plain painting from every animal's place through every animal's eyes.
 - That a comparison's four pictures have one direction and scale, and are left clear where they're
   blind. The hatching behind them was only looked at, as was the shape of the toadstools.
-- That nothing moves her while a comparison is open, which is checked after every event of every page
+- That nothing moves you while a comparison is open, which is checked after every event of every page
   test, and that nothing is discovered meanwhile.
-- That a title is refused only for its length, that a snapshot reads back as it was saved, and that
-  the page acts on the right snapshot, shares them between tabs, and asks before it deletes one.
-- That Go there follows that way to the right view, whatever is pressed meanwhile, closes the album,
-  and leaves the picture on screen with the focus.
+- That the album and the snapshots read back as they were saved, and that of two snapshots of one
+  view, or of more than 24, it's the newer that's left out.
+- That a title is refused only for its length, and that the page shows the newest snapshot first,
+  acts on the right one, shares them between tabs, and asks before it deletes one.
+- That Go there follows its route to the right view, even if keys are pressed meanwhile, closes the
+  album, and leaves the picture on screen with the focus.
 - That pictures on screen are painted first.
 - That an open album keeps up with another tab's changes, and is blank only if it's empty.
 - That surfaces have the same colors for all, since a ray brings the same light whichever animal it's
