@@ -1,10 +1,10 @@
 // Steps that the page tests share.
 import test_tabs { BrowserTab, TestColor, css, open_blank_tab, wait }
 
-// The window is small, since every pixel of it has to be traced.
-pub fn open_orchard() -> BrowserTab {
+// The window is small unless a test needs another, since every pixel of it has to be traced.
+pub fn open_orchard(width: Int = 380, height: Int = 480) -> BrowserTab {
   tab = open_blank_tab()
-  tab.resize(380, 480)
+  tab.resize(width, height)
   tab.set_frame_rate(10)
   tab.visit("/")
   wait(3s)
@@ -30,6 +30,45 @@ pub fn click_at(tab: BrowserTab, right: F64, up: F64) {
   move_to(tab, right, up)
   tab.pointer_down()
   tab.pointer_up()
+}
+
+pub type Hand = mouse | finger
+
+// A point of the window, whatever is there.
+pub data Spot { x: F64, y: F64 }
+
+pub fn middle_of(tab: BrowserTab, target: Str) -> Spot {
+  box = tab.bounding_box(target)
+  Spot { x: box.x + box.width / 2.0, y: box.y + box.height / 2.0 }
+}
+
+// A step has to be aimed by way of something that no dialog covers.
+fn front(tab: BrowserTab) -> Text {
+  layers = ["dialog.confirm", "dialog dialog", "dialog"]
+  css(layers.first_where(layer => tab.count(css(layer)) > 0) else "html")
+}
+
+pub fn Hand.press(self, tab: BrowserTab, spot: Spot) {
+  box = tab.bounding_box(front(tab))
+  match self {
+    :mouse => {
+      tab.point_at(front(tab), spot.x - box.x, spot.y - box.y)
+      tab.pointer_down()
+    }
+    :finger => tab.finger_down(front(tab), spot.x - box.x, spot.y - box.y)
+  }
+}
+
+pub fn Hand.lift(self, tab: BrowserTab) {
+  match self {
+    :mouse => tab.pointer_up()
+    :finger => tab.finger_up()
+  }
+}
+
+pub fn Hand.click(self, tab: BrowserTab, spot: Spot) {
+  @press(tab, spot)
+  @lift(tab)
 }
 
 pub fn color_at(tab: BrowserTab, right: F64, up: F64) -> TestColor {
@@ -60,6 +99,14 @@ pub fn lists(tab: BrowserTab, part: Str) -> List<Text> {
 }
 
 pub fn host(tab: BrowserTab) -> Text { text_of(tab, "nav [aria-current]") }
+
+pub fn place(tab: BrowserTab) -> Text {
+  "{host(tab)}, {text_of(tab, "#direction")}, {text_of(tab, "#span")}"
+}
+
+pub fn all_saved(tab: BrowserTab) -> List<(Text, Text?)> {
+  tab.stored_keys(:local).map(key => (key, tab.stored(:local, key)))
+}
 
 // What the page says of the thing in the middle, the button that it offers, and the outlines drawn.
 pub fn clues(tab: BrowserTab) -> (Text, Text, Int) {

@@ -1,15 +1,7 @@
 import test_tabs { BrowserTab, css, role, wait }
-import ../steps { click_at, clues, full_album, host, jump_into, keep, open_orchard, text_of }
+import ../steps { all_saved, click_at, clues, full_album, host, jump_into, keep, open_orchard, place, text_of }
 
 with test_tabs
-
-fn place(tab: BrowserTab) -> Text {
-  "{host(tab)}, {text_of(tab, "#direction")}, {text_of(tab, "#span")}"
-}
-
-fn all_saved(tab: BrowserTab) -> List<(Text, Text?)> {
-  tab.stored_keys(:local).map(key => (key, tab.stored(:local, key)))
-}
 
 fn go_there(tab: BrowserTab, title: Str) {
   tab.click("Open the album")
