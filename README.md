@@ -30,6 +30,10 @@ It's written in Stet, whose pages are experimental. It has been tried only in Ch
 
 A double click zooms unless its first click jumps or makes a discovery.
 
+When a click or tap closes any dialog, another on that spot within half a second does nothing. A
+click elsewhere, or later, works as usual, and so do the keys. So closing a dialog never turns you,
+jumps or makes a discovery, except that Go there takes you where it says.
+
 The album is kept in the browser, and is the same in every tab. If another tab takes away the
 discovery that it's open at, it shows all the rest. A reload puts you back in the pigeon. Each album
 picture is taken from where the finder was, so only the eyes differ.
@@ -125,13 +129,13 @@ you ask.
   about half a second, and two take under two seconds. With no jump to make, you're there at once.
 - On the way, as in any blink, you can't jump, discover or compare, and turning doesn't change where
   you end. Another Go there takes over, once any jump that has begun has landed.
-- A double click on it counts once: for half a second, another click on that spot does nothing.
+- A double click on it counts once, as on anything that closes a dialog.
 
 ### What's proved, and what's tested
 
 The proofs are about the rules, and take the survey as given. That the page calls the right rule for
-each click or key, and shows its answer, is only tested. REVIEWS.md has two cases where it goes
-wrong: a double click that closes a comparison or the album, and a drag during Go there.
+each click or key, and shows its answer, is only tested. REVIEWS.md has a case where it goes
+wrong: a drag during Go there.
 
 **Proved** of looking, jumping and discovering:
 
@@ -214,6 +218,7 @@ snapshot can't be read if its title, direction or zoom breaks the rules.
   acts on the right one, shares them between tabs, and asks before it deletes one.
 - That Go there follows its route to the right view, even if keys are pressed meanwhile, closes the
   album, and leaves the picture on screen with the focus.
+- That a second click does nothing, after each way of closing each dialog, by mouse and by finger.
 - That pictures on screen are painted first.
 - That an open album keeps up with another tab's changes, and is blank only if it's empty.
 - That surfaces have the same colors for all, since a ray brings the same light whichever animal it's

@@ -3,9 +3,9 @@ import widgets/dialog
 import widgets/tooltips
 import ./page/album_dialog { AlbumDialog }
 import ./page/bar { Bar }
+import ./page/clicks
 import ./page/collection
 import ./page/compare_dialog { CompareDialog }
-import ./page/go_there { ClickShield }
 import ./page/keys
 import ./page/notes { Notes }
 import ./page/ribbon { Ribbon }
@@ -29,13 +29,12 @@ claim never uses Album.new except [collection.saved, collection.ask_to_empty]
 claim never uses snapshots.write except [snapshots.save, snapshots.ask_to_delete]
 
 view Page() {
-  <main class="app dark" on.keydown={keys.press(event)}>
+  <main class="app dark" on.mount={clicks.guard_behind_dialogs()} on.keydown={keys.press(event)}>
     <Bar/>
     <Stage/>
     <Ribbon/>
     <Notes/>
     <AlbumDialog/>
-    <ClickShield/>
     <CompareDialog/>
     <dialog.ConfirmDialog/>
     <tooltips.Tooltips/>

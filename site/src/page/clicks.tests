@@ -75,20 +75,22 @@ fn everything(tab: BrowserTab) -> (Text, List<(Text, Text?)>, Text) {
 
 test "however a click or a tap closes a dialog, a second on that spot changes nothing" {
   set_time_limit(240s)
-  (tab, hand) = (open_orchard(), each(Hand.all))
+
+  // The window is wide, since the browser takes a tap that's just outside a dialog to be on it.
+  (tab, hand) = (open_orchard(width: 1200, height: 360), each(Hand.all))
   _ = keep(tab, "Barn")
   tab.store(:local, "album", `{"entries":[{"find":"ball","finder":"pigeon"}]}`)
   for (openers, closer) in closings {
     for label in openers { tab.click(label) }
 
-    var spot = Spot { x: 4, y: 240 }
+    var spot = Spot { x: 20, y: 200 }
     if closer is some(label) {
       tab.focus(label)
       spot = middle_of(tab, label)
     }
 
     hand.click(tab, spot)
-    expect tab.count(css("dialog")) == openers.size - 1
+    expect (openers, closer, tab.count(css("dialog"))) == (openers, closer, openers.size - 1)
     closed = everything(tab)
     wait(480ms)
     hand.click(tab, spot)
@@ -96,4 +98,61 @@ test "however a click or a tap closes a dialog, a second on that spot changes no
     expect (openers, closer, everything(tab)) == (openers, closer, closed)
     tab.press("escape")
   }
+}
+
+// Closes a comparison by a click outside it, on a spot that has the picture behind it.
+fn close_comparison(tab: BrowserTab, hand: Hand) -> Spot {
+  spot = Spot { x: 20, y: 200 }
+  tab.press("c")
+  hand.click(tab, spot)
+  expect tab.count(css("dialog")) == 0
+  spot
+}
+
+test "after a dialog closes, a click works as usual if it's off that spot or too late" {
+  set_time_limit(240s)
+  (tab, hand) = (open_orchard(width: 900, height: 300), each(Hand.all))
+  for (gap, right, up, turns) in [
+    (0ms, 0.0, 20.0, false),
+    (0ms, 0.0, 28.0, true),
+    (0ms, 28.0, 0.0, true),
+    (490ms, 0.0, 0.0, false),
+    (510ms, 0.0, 0.0, true),
+  ] {
+    before = place(tab)
+    spot = close_comparison(tab, hand)
+    wait(gap)
+    hand.click(tab, Spot { x: spot.x + right, y: spot.y - up })
+    expect (gap, right, up, place(tab) != before) == (gap, right, up, turns)
+    wait(600ms)
+  }
+}
+
+test "a second press that's held past the half second, and slips, still does nothing" {
+  set_time_limit(120s)
+  tab = open_orchard(width: 900, height: 300)
+  spot = close_comparison(tab, :mouse)
+  wait(400ms)
+  Hand.mouse.press(tab, spot)
+  wait(300ms)
+  tab.point_at(css("#view"), 15, 140)
+  tab.pointer_up()
+  expect place(tab) == "Pigeon, N 8°, 9° down, 100°"
+}
+
+test "the keys work at once after a click closes a dialog, and a click at once after a key does" {
+  set_time_limit(120s)
+  tab = open_orchard(width: 900, height: 300)
+  spot = close_comparison(tab, :mouse)
+  Hand.mouse.click(tab, spot)
+  tab.press("left")
+  tab.press_in("Zoom in", "enter")
+  expect place(tab) == "Pigeon, N 3°, 9° down, 67°"
+
+  tab.press("c")
+  title = middle_of(tab, "Title")
+  Hand.mouse.click(tab, title)
+  tab.press("escape")
+  Hand.mouse.click(tab, title)
+  expect place(tab) != "Pigeon, N 3°, 9° down, 67°"
 }

@@ -1,5 +1,7 @@
 import test_tabs { BrowserTab, css, role, wait }
-import ../steps { all_saved, click_at, clues, full_album, host, jump_into, keep, open_orchard, place, text_of }
+import ../steps {
+  all_saved, click_at, clues, full_album, host, jump_into, keep, open_orchard, place, text_of,
+}
 
 with test_tabs
 
