@@ -59,6 +59,14 @@ pub fn Hand.press(self, tab: BrowserTab, spot: Spot) {
   }
 }
 
+pub fn Hand.slide(self, tab: BrowserTab, to: Spot) {
+  box = tab.bounding_box(front(tab))
+  match self {
+    :mouse => tab.point_at(front(tab), to.x - box.x, to.y - box.y)
+    :finger => tab.finger_move(front(tab), to.x - box.x, to.y - box.y)
+  }
+}
+
 pub fn Hand.lift(self, tab: BrowserTab) {
   match self {
     :mouse => tab.pointer_up()

@@ -135,8 +135,8 @@ test "a second press that's held past the half second, and slips, still does not
   wait(400ms)
   Hand.mouse.press(tab, spot)
   wait(300ms)
-  tab.point_at(css("#view"), 15, 140)
-  tab.pointer_up()
+  Hand.mouse.slide(tab, Spot { x: spot.x + 10.0, y: spot.y })
+  Hand.mouse.lift(tab)
   expect place(tab) == "Pigeon, N 8°, 9° down, 100°"
 }
 
