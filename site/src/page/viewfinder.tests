@@ -1,5 +1,5 @@
 import test_tabs { BrowserTab, css, wait }
-import ../steps { Hand, Spot, jump_into, middle_of, open_orchard, place, text_of }
+import ../steps { Hand, Spot, click_at, jump_into, keep, middle_of, open_orchard, place, text_of }
 
 with test_tabs
 
@@ -52,4 +52,68 @@ test "a drag through the landing of a Go there, or just after it, keeps the lady
   wait(blink + 200ms)
   drag_right(tab, :mouse, 20)
   expect (place(tab), text_of(tab, "#caption")) == ("Pigeon, NE 37°, 0° down, 8°", "A ladybird.")
+}
+
+// All that sets the picture gliding.
+type Glide = opening | jump | go_there | hint | zoom_in | zoom_out | wheel | click | arrow
+
+// Goes back to the opening view, which has been kept as "Home", and begins a glide from there.
+fn Glide.begin(self, tab: BrowserTab) {
+  for label in ["Open the album", "Go there: Home"] { tab.click(label) }
+
+  wait(4s)
+  match self {
+    :opening => tab.reload()
+    :jump => jump_into(tab, "dog")
+    :go_there => {
+      set_off_for_the_ladybird(tab)
+      wait(blink)
+      tab.store(:local, "album", none)
+    }
+    :hint => tab.press("h")
+    :zoom_in => tab.press("+")
+    :zoom_out => tab.press("-")
+    :wheel => tab.scroll_by(css("#view"), 0, -300)
+    :click => click_at(tab, 20, 30)
+    :arrow => tab.press("left")
+  }
+}
+
+test "however soon a drag comes, it ends where it would once the picture had settled" {
+  set_time_limit(240s)
+  (tab, hand) = (open_orchard(), each(Hand.all))
+  _ = keep(tab, "Home")
+  for glide in Glide.all {
+    ends = [4s, 10ms, 200ms].map(delay => {
+      glide.begin(tab)
+      wait(delay)
+      zoom = text_of(tab, "#span")
+      drag_right(tab, hand, 60)
+      expect (glide, delay, text_of(tab, "#span")) == (glide, delay, zoom)
+      place(tab)
+    })
+
+    expect (glide, ends) == (glide, List.filled(3, ends[0]))
+  }
+}
+
+test "only what's dragged after a jump has landed turns her, however little came before" {
+  set_time_limit(240s)
+
+  // The least of these is too short to have been told from a click.
+  (tab, hand) = (open_orchard(), each(Hand.all))
+  for before in [0.0, 3.0, -50.0] {
+    jump_into(tab, "snail")
+    for label in ["Look for the dog", "Borrow its eyes"] { tab.click(label) }
+
+    hand.press(tab, right_of_middle(tab, 0))
+    hand.slide(tab, right_of_middle(tab, before))
+    wait(blink + 50ms)
+    expect place(tab) == "Dog, E 80°, 4° down, 115°"
+
+    // The picture is 364 pixels wide, so this is 19°.
+    hand.slide(tab, right_of_middle(tab, before + 60.0))
+    hand.lift(tab)
+    expect (before, place(tab)) == (before, "Dog, NE 61°, 4° down, 115°")
+  }
 }
