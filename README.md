@@ -30,6 +30,10 @@ It's written in Stet, whose pages are experimental. It has been tried only in Ch
 
 A double click zooms unless its first click jumps or makes a discovery.
 
+A drag with the mouse or one finger only turns. However soon it comes after a jump, a hint or a
+zoom, it ends where it would once the picture had settled. Whatever was dragged before a jump lands
+doesn't change where you land.
+
 When a click or tap closes any dialog, another on that spot within half a second does nothing. A
 click elsewhere, or later, works as usual, and so do the keys. So closing a dialog never turns you,
 jumps or makes a discovery, except that Go there takes you where it says.
@@ -134,8 +138,7 @@ you ask.
 ### What's proved, and what's tested
 
 The proofs are about the rules, and take the survey as given. That the page calls the right rule for
-each click or key, and shows its answer, is only tested. REVIEWS.md has a case where it goes
-wrong: a drag during Go there.
+each click or key, and shows its answer, is only tested.
 
 **Proved** of looking, jumping and discovering:
 
@@ -219,6 +222,8 @@ snapshot can't be read if its title, direction or zoom breaks the rules.
 - That Go there follows its route to the right view, even if keys are pressed meanwhile, closes the
   album, and leaves the picture on screen with the focus.
 - That a second click does nothing, after each way of closing each dialog, by mouse and by finger.
+- That a drag keeps the zoom and ends in the same place, in the middle of each kind of glide and
+  through a landing, by mouse and by finger.
 - That pictures on screen are painted first.
 - That an open album keeps up with another tab's changes, and is blank only if it's empty.
 - That surfaces have the same colors for all, since a ray brings the same light whichever animal it's

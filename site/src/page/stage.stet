@@ -1,7 +1,7 @@
 // The main picture, and the gestures that turn and zoom it.
 import browser
 import icons { Icon }
-import extra/gestures
+import extra/gestures { Motion }
 import ../rules/angle { in_degrees }
 import ../rules/sight { Sighting }
 import ./camera { shortest_turn }
@@ -18,11 +18,33 @@ var pointers = gestures.Pointers.new()
 var taps = gestures.Taps.new()
 var last_tap_acted = false
 
+// Where a press had crept to during a blink, while it might still have been a tap.
+var crept_to: PointerEvent? = none
+
 // A press that was under way when a dialog opened mustn't turn or jump behind it.
 task let_go {
   restart on collection.opening, comparing.shown
 
   @pointers = gestures.Pointers.new()
+}
+
+fn press(event: PointerEvent) {
+  @pointers.press(event)
+  @crept_to = none
+}
+
+fn move(event: PointerEvent) {
+  motion = @pointers.move(event) else {
+    if visitor.is_on_her_way { @crept_to = event }
+    return
+  }
+
+  // A drag's first motion goes back to the press, but what came before a landing doesn't count.
+  if @crept_to.take() is some(from) and from.id == event.id {
+    viewfinder.drag(Motion { ..motion, dx: event.x - from.x, dy: event.y - from.y })
+  } else {
+    viewfinder.drag(motion)
+  }
 }
 
 fn tap(event: PointerEvent) {
@@ -49,14 +71,14 @@ pub view Stage() {
       aria-label="The orchard, as the {@animal.name} sees it"
       class.is-held={@pointers.count() > 0}
       on.mount={await viewfinder.keep_painted(element)}
-      on.pointerdown={if event.button == 0 { @pointers.press(event) }}
-      on.pointermove={if @pointers.move(event) is some(motion) { viewfinder.drag(motion) }}
+      on.pointerdown={if event.button == 0 { press(event) }}
+      on.pointermove={move(event)}
       on.pointerup={if @pointers.lift(event) { tap(event) }}
       on.pointercancel={@pointers.cancel(event)}
       on.keydown.enter.prevent={if not event.repeat { visitor.act() }}
       on.wheel={
         event.prevent_default()
-        viewfinder.roll(gestures.wheel(event, always_zooms: true))
+        viewfinder.follow(gestures.wheel(event, always_zooms: true))
       }
     ></canvas>
     <p id="direction">{words.direction(@gaze)}</p>

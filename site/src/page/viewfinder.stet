@@ -72,8 +72,10 @@ pub fn keep_painted(canvas: HTMLCanvasElement) {
   await panorama.keep_painted(canvas, () => (@animal, @shown))
 }
 
-// What was under the gesture stays under it.
-fn follow(motion: Motion, from: Camera) {
+// What was under the gesture stays under it. This goes by the goal, since what's shown may be
+// partway through a glide, and she'd be left there.
+pub fn follow(motion: Motion) {
+  from = @goal
   span = (from.span / motion.scale).clamp(in_degrees(@animal.closest), in_degrees(@animal.field))
   (bearing, elevation) =
     (from.bearing_at(motion.x - motion.dx), from.elevation_at(motion.y - motion.dy))
@@ -82,11 +84,9 @@ fn follow(motion: Motion, from: Camera) {
 
 // A drag keeps up with the pointer, with no glide.
 pub fn drag(motion: Motion) {
-  follow(motion, @shown)
+  follow(motion)
   @shown = @goal
 }
-
-pub fn roll(motion: Motion) { follow(motion, @goal) }
 
 pub fn center_on(x: F64, y: F64) {
   visitor.look_through(Camera {

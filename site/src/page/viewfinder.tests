@@ -99,11 +99,10 @@ test "however soon a drag comes, it ends where it would once the picture had set
 
 test "only what's dragged after a jump has landed turns her, however little came before" {
   set_time_limit(240s)
-
-  // The least of these is too short to have been told from a click.
   (tab, hand) = (open_orchard(), each(Hand.all))
+
+  // Three pixels are too few to have told the drag from a click.
   for before in [0.0, 3.0, -50.0] {
-    jump_into(tab, "snail")
     for label in ["Look for the dog", "Borrow its eyes"] { tab.click(label) }
 
     hand.press(tab, right_of_middle(tab, 0))
@@ -115,5 +114,6 @@ test "only what's dragged after a jump has landed turns her, however little came
     hand.slide(tab, right_of_middle(tab, before + 60.0))
     hand.lift(tab)
     expect (before, place(tab)) == (before, "Dog, NE 61°, 4° down, 115°")
+    jump_into(tab, "pigeon")
   }
 }
