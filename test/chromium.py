@@ -59,6 +59,11 @@ class Tab:
     def click(self, selector):
         assert len(self.each(selector, "it.click()")) == 1, selector
 
+    def reload(self):
+        self.run("document.body.className = 'old'")
+        self.ask("Page.reload")
+        self.wait_for("body:not(.old) .stage")
+
     def wait_for(self, selector):
         assert within(120, lambda: self.texts(selector)), f"nothing matches {selector}"
 

@@ -42,5 +42,64 @@ def after_finding_the_windfalls(flags):
         expect_pictures(tab, with_album, "the album, opened afterward")
 
 
+def saved(tab):
+    return tab.run("({...localStorage})")
+
+
+def whatever_is_open(flags):
+    """Every canvas on the page has to end as it would have with no crash."""
+    with open_orchard(480, 400, flags) as tab:
+        tab.press("h", "Enter", "c")
+        tab.click("dialog form button")
+        tab.settle()
+        comparison, was = tab.pictures(), (place(tab), saved(tab))
+        crash(tab)
+        expect_pictures(tab, comparison, "an open comparison")
+
+        # Most of these are below the window.
+        tab.press("Escape", "a")
+        tab.settle()
+        album = tab.pictures()
+        assert (len(comparison), len(album)) == (6, 10)
+        crash(tab)
+        expect_pictures(tab, album, "an open album")
+        assert (place(tab), saved(tab)) == was
+
+        tab.reload()
+        tab.press("h", "a")
+        tab.wait_for(".stage:not(:has(.waiting))")
+        crash(tab)
+        tab.settle()
+        expect_pictures(tab, album, "an album that was still being painted")
+        assert (place(tab), saved(tab)) == was and not tab.texts("[role=alert]")
+
+
+def when_a_canvas_stays_lost():
+    """No crash keeps one from Chromium for good, so here the page is only told that it has."""
+    def tell(selector, event):
+        tab.each(selector, f"""{{
+          it.getContext("2d").isContextLost = () => {event!r} == "contextlost"
+          it.dispatchEvent(new Event({event!r}))
+        }}""")
+
+    def says_to_reload():
+        return tab.each("[role=alert]", """{
+          const box = it.getBoundingClientRect()
+          const front = document.elementFromPoint(box.x + box.width / 2, box.y + box.height / 2)
+          return it.contains(front) && it.textContent.includes("Reload the page")
+        }""") == [True]
+
+    with open_orchard(480, 400) as tab:
+        tell("#view", "contextlost")
+        assert within(20, says_to_reload), "the picture is gone, with no message"
+        for keys in ["c"], ["Escape", "a"], ["Escape"]:
+            tab.press(*keys)
+            assert within(20, says_to_reload), f"the message doesn't show after {keys}"
+        tell("#view", "contextrestored")
+        assert within(20, lambda: not tab.texts("[role=alert]"))
+
+
 for flags in ACCELERATED, []:
     after_finding_the_windfalls(flags)
+    whatever_is_open(flags)
+when_a_canvas_stays_lost()
