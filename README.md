@@ -42,6 +42,11 @@ The album is kept in the browser, and is the same in every tab. If another tab t
 discovery that it's open at, it shows all the rest. A reload puts you back in the pigeon. Each album
 picture is taken from where the finder was, so only the eyes differ.
 
+If the browser's graphics restart, every picture comes back by itself, in an open album or
+comparison too. Your animal, your view and all that's saved stay as they were. The page can't do
+that until the browser gives its canvases back, so if one is still lost after five seconds, it says
+to reload.
+
 ## The eyes
 
 | | Field of view | Closest zoom | One cell | Receptors | In the dark |
@@ -225,6 +230,8 @@ snapshot can't be read if its title, direction or zoom breaks the rules.
 - That a drag keeps the zoom and ends in the same place, in the middle of each kind of glide and
   through a landing, by mouse and by finger.
 - That pictures on screen are painted first.
+- That every picture comes back as it was when Chromium's GPU process is crashed, with no GPU and with
+  one that's drawn in software. The message to reload is tested only with a pretended loss.
 - That an open album keeps up with another tab's changes, and is blank only if it's empty.
 - That surfaces have the same colors for all, since a ray brings the same light whichever animal it's
   for. And each eye's colors and blur.
@@ -245,6 +252,7 @@ The stories in the album are neither proved nor tested.
 | site/src/scene | A small ray tracer, with light in four bands |
 | site/src/orchard | The orchard's shapes, and the measuring of them |
 | site/src/page | The views, and the workers that trace the picture in tiles, as Wasm |
+| test | Python scripts that drive the built page in Chromium, for what a page test can't do |
 
 The picture is drawn on a 2D canvas. A new view starts blurred, and takes a few seconds to sharpen
 on four cores. A comparison's pictures are 720 by 480 in any window, which limits the pigeon's

@@ -66,7 +66,9 @@ def whatever_is_open(flags):
         assert (place(tab), saved(tab)) == was
 
         tab.reload()
-        tab.press("h", "a")
+        tab.press("a")
+        tab.click("[aria-label='Go there: Windfall apples']")
+        tab.press("a")
         tab.wait_for(".stage:not(:has(.waiting))")
         crash(tab)
         tab.settle()

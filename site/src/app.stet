@@ -3,6 +3,7 @@ import widgets/dialog
 import widgets/tooltips
 import ./page/album_dialog { AlbumDialog }
 import ./page/bar { Bar }
+import ./page/blackout { ReloadNotice }
 import ./page/clicks
 import ./page/collection
 import ./page/compare_dialog { CompareDialog }
@@ -29,7 +30,14 @@ claim never uses Album.new except [collection.saved, collection.ask_to_empty]
 claim never uses snapshots.write except [snapshots.save, snapshots.ask_to_delete]
 
 view Page() {
-  <main class="app dark" on.mount={clicks.guard_behind_dialogs()} on.keydown={keys.press(event)}>
+  <main
+    class="app dark"
+    on.mount={
+      clicks.guard_behind_dialogs()
+      blackout.watch_canvases()
+    }
+    on.keydown={keys.press(event)}
+  >
     <Bar/>
     <Stage/>
     <Ribbon/>
@@ -37,6 +45,7 @@ view Page() {
     <AlbumDialog/>
     <CompareDialog/>
     <dialog.ConfirmDialog/>
+    <ReloadNotice/>
     <tooltips.Tooltips/>
   </main>
 }

@@ -55,7 +55,10 @@ action work() {
 
 fn printed(bytes: [u8], frame: Frame) -> OffscreenCanvas {
   print = OffscreenCanvas(frame.width, frame.height)
-  pen = print.get_context("2d") else panic("a new canvas has a 2D context")
+
+  // This keeps its pixels off the GPU, so that they outlast a restart of the browser's graphics.
+  pen = print.get_context("2d", will_read_frequently: true)
+    else panic("a new canvas has a 2D context")
   pen.put_image_data(ImageData(Uint8ClampedArray(bytes), frame.width, frame.height), 0, 0)
   print
 }

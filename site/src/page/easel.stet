@@ -25,7 +25,7 @@ task order_prints {
   )
 }
 
-// A canvas is painted once, so another picture needs another canvas.
+// A canvas is painted once, so its key has to have both the picture and `blackout.recoveries`.
 pub fn paint(canvas: HTMLCanvasElement, take pieces: List<Piece>) {
   pen = canvas.get_context("2d") else return
   id = @jobs_begun

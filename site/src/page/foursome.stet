@@ -4,6 +4,7 @@ import icons { Icon }
 import ../rules/animal { Animal }
 import ../rules/comparison { Comparison, Tally }
 import ./bar { icon_of }
+import ./blackout
 import ./collection
 import ./easel { Piece }
 import ./plate { plate_height, plate_width, whole_plate }
@@ -16,7 +17,7 @@ pub view Foursome(comparison: Comparison) {
     for eyes in Animal.all {
       <figure>
         <canvas
-          key={comparison}
+          key={(comparison, blackout.recoveries)}
           class="plate-{eyes.name}"
           width={plate_width}
           height={plate_height}

@@ -1,6 +1,7 @@
 // Paints an animal's surroundings on a canvas, from whichever tiles are ready.
 import browser
 import ../rules/animal { Animal }
+import ./blackout
 import ./camera { Camera, Tile }
 import ./darkroom
 import ./shot { Shot }
@@ -35,14 +36,15 @@ pub fn extent_of(canvas: HTMLCanvasElement) -> Extent {
   }
 }
 
-// Paints again whenever the subject changes or a new tile comes.
+// Paints again whenever the subject changes, a new tile comes or the canvas has been wiped.
 pub fn keep_painted(canvas: HTMLCanvasElement, subject: fn() -> (Animal, Camera)) {
   loop {
     _ = await Window.next_frame()
     (animal, camera) = subject()
     paint(canvas, animal, camera)
-    prints_made = darkroom.prints_made
-    await until subject() != (animal, camera) or darkroom.prints_made != prints_made
+    counts = (darkroom.prints_made, blackout.recoveries)
+    await until subject() != (animal, camera)
+      or (darkroom.prints_made, blackout.recoveries) != counts
   }
 }
 

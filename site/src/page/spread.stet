@@ -6,6 +6,7 @@ import ../rules/animal { Animal }
 import ../rules/comparison { Comparison }
 import ../rules/survey
 import ./bar { icon_of }
+import ./blackout
 import ./easel { Piece }
 import ./go_there { GoThere }
 import ./shot { portrait_pixels }
@@ -28,9 +29,9 @@ pub view Spread(entry: Entry) {
       for eyes in Animal.all {
         verdict = sighting.verdict_at_best(eyes)
         <figure class.is-clear={verdict == :clear}>
-          // A canvas is painted once, so another entry needs another canvas.
+          // A canvas is painted once, so another entry needs another canvas, as does a blackout.
           <canvas
-            key={entry}
+            key={(entry, blackout.recoveries)}
             class="portrait-{eyes.name}"
             width={portrait_pixels}
             height={portrait_pixels}
