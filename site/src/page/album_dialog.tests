@@ -189,6 +189,8 @@ test "the checklist shows riddles until they're solved, and emptying the album a
   expect text_of(tab, ".checklist li")
     == "Windfall apples|Spots on a leaf, close by|Trouble, high and far away|A toy left out in the grass"
 
+  // This button is under Keep looking, so any sooner it would be a double click.
+  wait(600ms)
   tab.click("Open the album")
   tab.click("Start a new album")
   tab.click("Cancel")
