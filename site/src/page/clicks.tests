@@ -156,3 +156,14 @@ test "the keys work at once after a click closes a dialog, and a click at once a
   Hand.mouse.click(tab, title)
   expect place(tab) != "Pigeon, N 3°, 9° down, 67°"
 }
+
+test "a double click on the grass zooms at 420 ms, and at 700 ms it's two clicks" {
+  set_time_limit(240s)
+  (gap, ending, count, dialogs) = each(
+    (420ms, "Pigeon, N 351°, 17° down, 67°", "0/12", 0),
+    (700ms, "Pigeon, NW 334°, 24° down, 100°", "1/12", 1),
+  )
+  tab = open_orchard(width: 1280, height: 800)
+  double_click(tab, Spot { x: 323, y: 452 }, gap: gap)
+  expect state(tab) == (ending, count, dialogs)
+}
