@@ -100,42 +100,23 @@ test "however a click or a tap closes a dialog, a second on that spot changes no
   }
 }
 
-// Closes a comparison by a click outside it, on a spot that has the picture behind it.
-fn close_comparison(tab: BrowserTab, hand: Hand) -> Spot {
-  spot = Spot { x: 20, y: 200 }
-  tab.press("c")
-  hand.click(tab, spot)
-  expect tab.count(css("dialog")) == 0
-  spot
-}
+// In a window 900 wide, this is outside a comparison, and has the picture behind it.
+const at_the_edge = Spot { x: 20, y: 200 }
 
-test "after a dialog closes, a click works as usual if it's off that spot or too late" {
-  set_time_limit(240s)
-  (tab, hand) = (open_orchard(width: 900, height: 300), each(Hand.all))
-  for (gap, right, up, turns) in [
-    (0ms, 0.0, 20.0, false),
-    (0ms, 0.0, 28.0, true),
-    (0ms, 28.0, 0.0, true),
-    (490ms, 0.0, 0.0, false),
-    (510ms, 0.0, 0.0, true),
-  ] {
-    before = place(tab)
-    spot = close_comparison(tab, hand)
-    wait(gap)
-    hand.click(tab, Spot { x: spot.x + right, y: spot.y - up })
-    expect (gap, right, up, place(tab) != before) == (gap, right, up, turns)
-    wait(600ms)
-  }
+fn close_comparison(tab: BrowserTab, hand: Hand) {
+  tab.press("c")
+  hand.click(tab, at_the_edge)
+  expect tab.count(css("dialog")) == 0
 }
 
 test "a second press that's held past the half second, and slips, still does nothing" {
   set_time_limit(120s)
   tab = open_orchard(width: 900, height: 300)
-  spot = close_comparison(tab, :mouse)
+  close_comparison(tab, :mouse)
   wait(400ms)
-  Hand.mouse.press(tab, spot)
+  Hand.mouse.press(tab, at_the_edge)
   wait(300ms)
-  Hand.mouse.slide(tab, Spot { x: spot.x + 10.0, y: spot.y })
+  Hand.mouse.slide(tab, Spot { ..at_the_edge, x: 30 })
   Hand.mouse.lift(tab)
   expect place(tab) == "Pigeon, N 8°, 9° down, 100°"
 }
@@ -143,8 +124,8 @@ test "a second press that's held past the half second, and slips, still does not
 test "the keys work at once after a click closes a dialog, and a click at once after a key does" {
   set_time_limit(120s)
   tab = open_orchard(width: 900, height: 300)
-  spot = close_comparison(tab, :mouse)
-  Hand.mouse.click(tab, spot)
+  close_comparison(tab, :mouse)
+  Hand.mouse.click(tab, at_the_edge)
   tab.press("left")
   tab.press_in("Zoom in", "enter")
   expect place(tab) == "Pigeon, N 3°, 9° down, 67°"
@@ -166,4 +147,37 @@ test "a double click on the grass zooms at 420 ms, and at 700 ms it's two clicks
   tab = open_orchard(width: 1280, height: 800)
   double_click(tab, Spot { x: 323, y: 452 }, gap: gap)
   expect state(tab) == (ending, count, dialogs)
+}
+
+test "the picture and the dialogs agree on what a double click is: one spot, within half a second" {
+  set_time_limit(240s)
+  (tab, hand) = (open_orchard(width: 900, height: 300), each(Hand.all))
+  for (gap, right, up, is_double) in [
+    (360ms, 0.0, 0.0, true),
+    (490ms, 0.0, 0.0, true),
+    (510ms, 0.0, 0.0, false),
+    (490ms, 20.0, 20.0, true),
+    (0ms, 0.0, 20.0, true),
+    (0ms, 28.0, 0.0, false),
+    (0ms, 0.0, 28.0, false),
+  ] {
+    // Only a double click zooms. She looks at the sky, which has nothing to find on this side.
+    tab.reload()
+    for _ in 0..6 { tab.press("up") }
+
+    second = Spot { x: at_the_edge.x + right, y: at_the_edge.y - up }
+    wait(2s)
+    hand.click(tab, at_the_edge)
+    wait(gap)
+    hand.click(tab, second)
+    zooms = text_of(tab, "#span") == "67°"
+
+    wait(600ms)
+    before = place(tab)
+    close_comparison(tab, hand)
+    wait(gap)
+    hand.click(tab, second)
+    is_ignored = place(tab) == before
+    expect (gap, right, up, zooms, is_ignored) == (gap, right, up, is_double, is_double)
+  }
 }
