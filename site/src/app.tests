@@ -165,9 +165,11 @@ test "nothing but a jump takes the visitor out of the bee, which can't make out 
       for key in ["left", "right", "up", "down", "+", "-", "enter", "h", "enter"] { tab.press(key) }
 
       wait(1s)
-      for label in ["Keep looking", "Open the album", "Start a new album", "Empty it"] {
-        tab.click(label)
-      }
+      tab.click("Keep looking")
+
+      // The album's button is on the same spot, so any sooner it would be a double click.
+      wait(600ms)
+      for label in ["Open the album", "Start a new album", "Empty it"] { tab.click(label) }
 
       tab.press("escape")
       for animal in ["snail", "dog", "pigeon"] { tab.click("Look for the {animal}") }
