@@ -28,7 +28,10 @@ It's written in Stet, whose pages are experimental. It has been tried only in Ch
 | Skip to its snapshots, if it has any | Snapshots, in the whole album's top bar | |
 | Go back to a snapshot or a discovery | Go there, in the album | |
 
-A double click zooms unless its first click jumps or makes a discovery.
+Anywhere on the page, two clicks or taps on one spot within half a second are a *double click*.
+Slower ones are two clicks. The time is from the end of the first to the start of the second, and a
+spot is 48 pixels square. A double click on the picture zooms, unless its first click jumps or makes
+a discovery.
 
 A drag with the mouse or one finger only turns. However soon it comes after a jump, a hint or a
 zoom, it ends where it would once the picture had settled. Whatever was dragged before a jump lands
@@ -227,6 +230,7 @@ snapshot can't be read if its title, direction or zoom breaks the rules.
 - That Go there follows its route to the right view, even if keys are pressed meanwhile, closes the
   album, and leaves the picture on screen with the focus.
 - That a second click does nothing, after each way of closing each dialog, by mouse and by finger.
+  And that the picture and the dialogs have the same limits for a double click.
 - That a drag keeps the zoom and ends in the same place, in the middle of each kind of glide and
   through a landing, by mouse and by finger.
 - That pictures on screen are painted first.
@@ -272,6 +276,7 @@ comparison.stet repeat each eye's numbers on purpose, so change those along with
 
 The page uses Stet's look, icons, dialog, shortcuts, tooltips and extra/gestures. It leaves
 extra/zoomable, which is for a picture with edges, while this one wraps around and is traced again
-as it's zoomed. It leaves toasts, which covered the picture, so the caption gives the messages. And
+as it's zoomed. It leaves the gestures' `Taps`, whose double click is quicker than half a second.
+It leaves toasts, which covered the picture, so the caption gives the messages. And
 it leaves extra/data_table, since the album is rows of pictures with nothing to sort or filter, and
 tabs, so that opening the album shows discoveries and snapshots together.

@@ -12,6 +12,12 @@ data Spot { x: F64, y: F64 }
 
 fn Spot.has(self, x: F64, y: F64) -> Bool { max((x - @x).abs(), (y - @y).abs()) < spot_reach }
 
+pub fn is_double(first_lift: PointerEvent, second_press: PointerEvent) -> Bool {
+  spot = Spot { x: first_lift.client_x, y: first_lift.client_y }
+  second_press.time_stamp - first_lift.time_stamp <= F64(double_click_time.ms())
+    and spot.has(second_press.client_x, second_press.client_y)
+}
+
 // The latest click on a dialog, and how many were open for it. If fewer are now, it closed one.
 var just_clicked: (Spot, Int)? = none
 var is_ignoring_press = false

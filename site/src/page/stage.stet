@@ -6,6 +6,7 @@ import ../rules/angle { in_degrees }
 import ../rules/sight { Sighting }
 import ./camera { shortest_turn }
 import ./caption { Caption }
+import ./clicks
 import ./collection
 import ./comparing
 import ./darkroom
@@ -15,7 +16,8 @@ import ./whereabouts
 import ./words
 
 var pointers = gestures.Pointers.new()
-var taps = gestures.Taps.new()
+var first_tap: PointerEvent? = none
+var is_second_tap = false
 var last_tap_acted = false
 
 // Where a press had crept to during a blink, while it might still have been a tap.
@@ -31,6 +33,7 @@ task let_go {
 fn press(event: PointerEvent) {
   @pointers.press(event)
   @crept_to = none
+  @is_second_tap = @first_tap.take() is some(first) and clicks.is_double(first, event)
 }
 
 fn move(event: PointerEvent) {
@@ -49,11 +52,12 @@ fn move(event: PointerEvent) {
 
 fn tap(event: PointerEvent) {
   // The first tap has already turned to the spot. If it jumped or discovered, that's enough.
-  if @taps.is_double(event) {
+  if @is_second_tap {
     if not @last_tap_acted { visitor.zoom_in() }
     return
   }
 
+  @first_tap = event
   viewfinder.center_on(event.x, event.y)
   @last_tap_acted = visitor.act_on_click()
 }
