@@ -79,6 +79,23 @@ class Tab:
         time.sleep(0.5)
         return self.pictures() == before
 
+    def row_on_screen(self, selector, down):
+        """The colors that she sees along an element, at this share of the way down it."""
+        [(x, y, width, height)] = self.each(selector, """{
+          it.scrollIntoView({block: "center"})
+          const box = it.getBoundingClientRect()
+          return [box.x, box.y, box.width, box.height]
+        }""")
+        png = self.ask("Page.captureScreenshot")["data"]
+        row = self.run(f"""(async () => {{
+          const bytes = Uint8Array.from(atob({png!r}), c => c.charCodeAt(0))
+          const pen = new OffscreenCanvas({round(width)}, 1).getContext("2d")
+          const screen = await createImageBitmap(new Blob([bytes]))
+          pen.drawImage(screen, {-round(x)}, {-round(y + height * down)})
+          return [...pen.getImageData(0, 0, {round(width)}, 1).data]
+        }})()""")
+        return [tuple(row[i:i + 3]) for i in range(0, len(row), 4)]
+
     def pictures(self):
         """The red, green, blue and opacity of each canvas, at 12 by 8 spots."""
         return self.each("canvas", """{
