@@ -36,21 +36,38 @@ def swatch_colors(tab):
     return [tab.row_on_screen(swatch, 0.5)[10] for swatch in SWATCHES]
 
 
-with open_orchard(1280, 800) as tab:
-    tab.click("[aria-label='Look for the snail']")
-    tab.click(".caption button")
-    tab.wait_for("#view[aria-label*=snail]")
-    tab.settle()
-    usual = swatch_colors(tab)
-    for scheme in "light", "dark":
-        force_colors(tab, scheme)
-        expect_blind_past(tab, "#ribbon", 0.2, field=140, span=360)
-        assert swatch_colors(tab) == usual, f"the swatches aren't {usual}"
+def words_in_the_pages_colors(tab):
+    words = tab.each("main *", """
+      [...it.childNodes].some(node => node.nodeType == Node.TEXT_NODE && node.data.trim())
+        && getComputedStyle(it).forcedColorAdjust == "none" && it.textContent
+    """)
+    return list(filter(None, words))
 
-    tab.reload()
+
+with open_orchard(1280, 800) as tab:
+    for animal, field in ("dog", 240), ("bee", 280), ("snail", 140), ("pigeon", 320):
+        force_colors(tab, None)
+        if animal == "pigeon":
+            tab.reload()
+        else:
+            tab.click(f"[aria-label='Look for the {animal}']")
+            tab.click(".caption button")
+            tab.wait_for(f"#view[aria-label*={animal}]")
+        tab.settle()
+        usual = swatch_colors(tab)
+        for scheme in None, "light", "dark":
+            force_colors(tab, scheme)
+            expect_blind_past(tab, "#ribbon", 0.2, field, span=360)
+            assert swatch_colors(tab) == usual, f"the {animal}'s swatches aren't {usual}"
+
+    # These are a comparison's pictures, and then its snapshot's.
     tab.press("-", "-", "-", "c")
-    tab.settle()
-    for scheme in "light", "dark":
-        force_colors(tab, scheme)
-        for eyes, field in ("bee", 280), ("dog", 240), ("snail", 140):
-            expect_blind_past(tab, f".plate-{eyes}", 0.3, field, span=320)
+    tab.click("dialog form button")
+    for keys in [], ["Escape", "a"]:
+        tab.press(*keys)
+        tab.settle()
+        for scheme in None, "light", "dark":
+            force_colors(tab, scheme)
+            for eyes, field in ("bee", 280), ("dog", 240), ("snail", 140):
+                expect_blind_past(tab, f".plate-{eyes}", 0.3, field, span=320)
+            assert words_in_the_pages_colors(tab) == []

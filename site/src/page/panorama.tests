@@ -130,3 +130,21 @@ test "each picture of a comparison is the same view from her place, through the 
     expect likeness(tab, scene, "{figure} canvas", view) == some((Animal.dog, eyes))
   }
 }
+
+// A cover wouldn't do, since it can lag behind a jump, and a browser may leave its background out.
+test "from its first frame after a jump, the strip has no picture outside the field of view" {
+  set_time_limit(240s)
+  tab = open_orchard()
+  width = tab.bounding_box(css("#ribbon")).width
+  for animal in [Animal.snail, Animal.dog, Animal.bee, Animal.dog, Animal.pigeon] {
+    jump_into(tab, animal.name)
+    wait(100ms)
+    reach = in_degrees(animal.field) / 2.0
+    for (degrees, opacity) in [(reach - 1.5, 255), (reach + 1.5, 0), (179.0, 0)] {
+      for side in [-1.0, 1.0] {
+        color = tab.color_at(css("#ribbon"), width * (0.5 + side * degrees / 360.0), 20)
+        expect (animal, side * degrees, color.a) == (animal, side * degrees, opacity)
+      }
+    }
+  }
+}
