@@ -64,6 +64,10 @@ of view. Every animal can turn all the way around, and aim the middle of the vie
 below the horizon. Past straight up a picture shows more sky, and past straight down more ground,
 with nothing in either.
 
+No picture or strip shows anything outside the eye's field of view. That holds in high contrast mode
+too, light or dark, where blind parts are still hatched and the swatches keep their colors. Text and
+buttons take your own colors.
+
 These are simplified, and are not measurements. A real pigeon has a fourth receptor, which reaches
 into the near ultraviolet, and a real snail sees even less than this one. The bee's colors are
 stand-ins, and the smallest creatures are larger than life.
@@ -220,7 +224,8 @@ snapshot can't be read if its title, direction or zoom breaks the rules.
   for every animal, and the four pictures of one discovery and one comparison, and hold each against
   a plain painting from every animal's place through every animal's eyes.
 - That a comparison's four pictures have one direction and scale, and are left clear where they're
-  blind. The hatching behind them was only looked at, as was the shape of the toadstools.
+  blind, as the strip is. A script reads the hatching and the swatches back from the screen, with
+  forced colors and without. The shape of the toadstools was only looked at.
 - That nothing moves you while a comparison is open, which is checked after every event of every page
   test, and that nothing is discovered meanwhile.
 - That the album and the snapshots read back as they were saved, and that of two snapshots of one

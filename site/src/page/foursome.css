@@ -11,6 +11,7 @@ canvas {
   width: 100%;
   border-radius: 10px;
   background: repeating-linear-gradient(135deg, var(--edge) 0 4px, var(--night) 4px 10px);
+  forced-color-adjust: none;
 }
 
 figcaption, ul {

@@ -56,6 +56,7 @@ line { stroke: var(--gold); stroke-width: 40; }
   margin-bottom: 3px;
   border-radius: 6px;
   box-shadow: inset 0 0 0 1px rgb(255 255 255 / 0.14);
+  forced-color-adjust: none;
 }
 
 section + section { gap: 6px; padding-top: 14px; border-top: 1px solid var(--edge); }

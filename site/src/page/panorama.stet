@@ -1,5 +1,6 @@
 // Paints an animal's surroundings on a canvas, from whichever tiles are ready.
 import browser
+import ../rules/angle { in_degrees }
 import ../rules/animal { Animal }
 import ./blackout
 import ./camera { Camera, Tile }
@@ -66,6 +67,13 @@ fn paint(canvas: HTMLCanvasElement, animal: Animal, camera: Camera) {
       (right, bottom) = (whole(placed.right * density), whole(placed.bottom * density))
       pen.draw_image(print, left, top, right - left, bottom - top)
     }
+  }
+
+  // The strip goes all the way around, and is left clear where the animal is blind.
+  blind = whole(camera.x_of(camera.bearing - in_degrees(animal.field) / 2.0) * density)
+  if blind > 0 {
+    pen.clear_rect(0, 0, blind, height)
+    pen.clear_rect(width - blind, 0, blind, height)
   }
 }
 

@@ -10,8 +10,9 @@ import ../steps { jump_into, open_orchard, text_of }
 
 with test_tabs
 
-// The direction in the middle of a canvas, and the angle across it, in degrees.
-data Aim { bearing: F64, elevation: F64, span: F64 }
+// The direction in the middle of a canvas, and the angle across it, in degrees. `seen` is the share
+// of its width that isn't blind.
+data Aim { bearing: F64, elevation: F64, span: F64, seen: F64 = 1.0 }
 
 // A pixel of the page, and the direction that it should show.
 data Spot { bearing: F64, elevation: F64, color: TestColor }
@@ -22,7 +23,8 @@ fn read_back(tab: BrowserTab, selector: Str, aim: Aim) -> Reading {
   box = tab.bounding_box(css(selector))
   degrees_per_pixel = aim.span / box.width
   spots = List.filled_by(60, i => {
-    (x, y) = (box.width * (F64(i % 10) + 0.5) / 10.0, box.height * (F64(i / 10) + 0.5) / 6.0)
+    x = box.width * (0.5 + aim.seen * (F64(i % 10) - 4.5) / 10.0)
+    y = box.height * (F64(i / 10) + 0.5) / 6.0
     Spot {
       bearing: aim.bearing + (x - box.width / 2.0) * degrees_per_pixel,
       elevation: aim.elevation - (y - box.height / 2.0) * degrees_per_pixel,
@@ -60,7 +62,9 @@ fn likeness(tab: BrowserTab, scene: Scene, selector: Str, aim: Aim) -> (Animal, 
   if reading.distance(scene, best.0, best.1) <= 15 { best } else { none }
 }
 
-fn all_around(bearing: F64) -> Aim { Aim { bearing, elevation: -3, span: 360 } }
+fn all_around(animal: Animal, bearing: F64) -> Aim {
+  Aim { bearing, elevation: -3, span: 360, seen: in_degrees(animal.field) / 360.0 }
+}
 
 test "the picture and the strip show the view from each animal's place, through its own eyes" {
   set_time_limit(240s)
@@ -73,7 +77,8 @@ test "the picture and the strip show the view from each animal's place, through 
     jump_into(tab, animal.name)
     wait(4s)
     expect likeness(tab, scene, "#view", aim) == some((animal, animal))
-    expect likeness(tab, scene, "#ribbon", all_around(aim.bearing)) == some((animal, animal))
+    expect likeness(tab, scene, "#ribbon", all_around(animal, aim.bearing))
+      == some((animal, animal))
 
     // What's behind the animal is covered, at both ends of the strip.
     strip = tab.bounding_box(css("#ribbon"))
@@ -91,13 +96,13 @@ test "the pigeon's picture and strip follow it as it turns past north, looks dow
   (tab, scene, own) = (open_orchard(), orchard.grow(), some((Animal.pigeon, Animal.pigeon)))
   wait(1s)
   expect likeness(tab, scene, "#view", Aim { bearing: 8, elevation: -9, span: 100 }) == own
-  expect likeness(tab, scene, "#ribbon", all_around(8)) == own
+  expect likeness(tab, scene, "#ribbon", all_around(:pigeon, 8)) == own
 
   for key in ["left", "left", "left", "left", "left", "down", "down", "+"] { tab.press(key) }
 
   wait(2s)
   expect likeness(tab, scene, "#view", Aim { bearing: 343, elevation: -19, span: 66.666 }) == own
-  expect likeness(tab, scene, "#ribbon", all_around(343)) == own
+  expect likeness(tab, scene, "#ribbon", all_around(:pigeon, 343)) == own
 }
 
 test "each picture in the album is from the finder's place, through the eyes that it names" {

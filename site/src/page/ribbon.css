@@ -30,6 +30,16 @@ canvas {
   transition: width 600ms;
 }
 
+/* The hatching stays, and is as bold as a comparison's, but the word takes her own colors. */
+@media (forced-colors: active) {
+  .blind {
+    background: repeating-linear-gradient(135deg, var(--edge) 0 4px, var(--night) 4px 10px);
+    forced-color-adjust: none;
+  }
+
+  .blind span { forced-color-adjust: auto; }
+}
+
 .left { left: 0; }
 .right { right: 0; }
 

@@ -45,8 +45,8 @@ pub view Ribbon() {
         bearing: @around.bearing_at(event.x),
       })}
     ></canvas>
-    <div class="blind left" style.width="{@blind_percent / 2.0}%">"blind"</div>
-    <div class="blind right" style.width="{@blind_percent / 2.0}%">"blind"</div>
+    <div class="blind left" style.width="{@blind_percent / 2.0}%"><span>"blind"</span></div>
+    <div class="blind right" style.width="{@blind_percent / 2.0}%"><span>"blind"</span></div>
     <div class="window" style.width="{@view_percent}%"></div>
   </div>
 }
