@@ -77,6 +77,10 @@ class Tab:
     def is_still(self):
         before = self.pictures()
         time.sleep(0.5)
+
+        # On a busy machine, that may not have been long enough for a frame.
+        for _ in range(3):
+            self.run("new Promise(requestAnimationFrame)")
         return self.pictures() == before
 
     def row_on_screen(self, selector, down):
