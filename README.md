@@ -235,7 +235,7 @@ snapshot can't be read if its title, direction or zoom breaks the rules.
 - That Go there follows its route to the right view, even if keys are pressed meanwhile, closes the
   album, and leaves the picture on screen with the focus.
 - That a second click does nothing, after each way of closing each dialog, by mouse and by finger.
-  And that the picture and the dialogs have the same limits for a double click.
+  And that the picture and the dialogs have the same limits for a double click, on a busy page too.
 - That a drag keeps the zoom and ends in the same place, in the middle of each kind of glide and
   through a landing, by mouse and by finger.
 - That pictures on screen are painted first.

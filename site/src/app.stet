@@ -36,6 +36,8 @@ view Page() {
       clicks.guard_behind_dialogs()
       blackout.watch_canvases()
     }
+    on.pointerdown={clicks.note_press(event)}
+    on.pointerup={clicks.note_lift(event)}
     on.keydown={keys.press(event)}
   >
     <Bar/>

@@ -130,6 +130,11 @@ test "the keys work at once after a click closes a dialog, and a click at once a
   tab.press_in("Zoom in", "enter")
   expect place(tab) == "Pigeon, N 3°, 9° down, 67°"
 
+  // The ignored click doesn't take the next one with it.
+  tab.press("c")
+  tab.click("Close")
+  expect tab.count(css("dialog")) == 0
+
   tab.press("c")
   title = middle_of(tab, "Title")
   Hand.mouse.click(tab, title)

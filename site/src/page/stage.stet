@@ -75,7 +75,7 @@ pub view Stage() {
       aria-label="The orchard, as the {@animal.name} sees it"
       class.is-held={@pointers.count() > 0}
       on.mount={await viewfinder.keep_painted(element)}
-      on.pointerdown={if event.button == 0 { press(event) }}
+      on.pointerdown={if event.button == 0 and not clicks.is_ignored(event) { press(event) }}
       on.pointermove={move(event)}
       on.pointerup={if @pointers.lift(event) { tap(event) }}
       on.pointercancel={@pointers.cancel(event)}
