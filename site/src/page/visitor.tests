@@ -145,6 +145,9 @@ test "Go there centers a discovery, which is outlined and named, and the album s
 
   wait(600ms)
   tab.click("Keep looking")
+
+  // The album's button is on the same spot, so any sooner it would be a double click.
+  wait(600ms)
   for key in ["-", "up"] {
     for _ in 0..10 { tab.press(key) }
   }
