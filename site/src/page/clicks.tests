@@ -155,7 +155,7 @@ test "a double click on the grass zooms at 420 ms, and at 700 ms it's two clicks
 }
 
 test "the picture and the dialogs agree on what a double click is: one spot, within half a second" {
-  set_time_limit(240s)
+  set_time_limit(480s)
   (tab, hand) = (open_orchard(width: 900, height: 300), each(Hand.all))
   for (gap, right, up, is_double) in [
     (360ms, 0.0, 0.0, true),

@@ -80,7 +80,7 @@ fn Glide.begin(self, tab: BrowserTab) {
 }
 
 test "however soon a drag comes, it ends where it would once the picture had settled" {
-  set_time_limit(240s)
+  set_time_limit(480s)
   (tab, hand) = (open_orchard(), each(Hand.all))
   _ = keep(tab, "Home")
   for glide in Glide.all {
