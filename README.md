@@ -8,10 +8,11 @@ any discovery or snapshot.
 
 It's written in Stet, whose pages are experimental. It has been tried only in Chromium.
 
-    stet run --watch    # serves it at http://127.0.0.1:8080
-    stet test           # needs Chromium, and takes about four minutes
+    stet run --watch      # serves it at http://127.0.0.1:8080
+    stet test             # needs Chromium, and takes about five minutes
+    stet test --scripts   # also needs Python 3 and `chromium` on the PATH
     stet prove
-    stet release        # writes the site to site/dist
+    stet release          # writes the site to site/dist
 
 ## Using it
 
@@ -239,8 +240,8 @@ snapshot can't be read if its title, direction or zoom breaks the rules.
 - That a drag keeps the zoom and ends in the same place, in the middle of each kind of glide and
   through a landing, by mouse and by finger.
 - That pictures on screen are painted first.
-- That every picture comes back as it was when Chromium's GPU process is crashed, with no GPU and with
-  one that's drawn in software. The message to reload is tested only with a pretended loss.
+- That every picture comes back as it was when Chromium's GPU process is crashed, with no GPU and
+  with one that's drawn in software. The message to reload is tested only with a pretended loss.
 - That an open album keeps up with another tab's changes, and is blank only if it's empty.
 - That surfaces have the same colors for all, since a ray brings the same light whichever animal it's
   for. And each eye's colors and blur.
@@ -282,6 +283,6 @@ comparison.stet repeat each eye's numbers on purpose, so change those along with
 The page uses Stet's look, icons, dialog, shortcuts, tooltips and extra/gestures. It leaves
 extra/zoomable, which is for a picture with edges, while this one wraps around and is traced again
 as it's zoomed. It leaves the gestures' `Taps`, whose double click is quicker than half a second.
-It leaves toasts, which covered the picture, so the caption gives the messages. And
-it leaves extra/data_table, since the album is rows of pictures with nothing to sort or filter, and
-tabs, so that opening the album shows discoveries and snapshots together.
+It leaves toasts, which covered the picture, so the caption gives the messages. And it leaves
+extra/data_table, since the album is rows of pictures with nothing to sort or filter, and tabs, so
+that opening the album shows discoveries and snapshots together.

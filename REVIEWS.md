@@ -1,5 +1,7 @@
 # Reviews
 
+Bugs 1 to 3 below have since been fixed, as have the slow double click and high contrast mode.
+
 ## 2027-01-08, of 2a0d660
 
 Two bugs, both in what the pointer does. Neither loses anything that's saved.

@@ -13,7 +13,12 @@ pub view AlbumDialog() {
   live has_snapshots = not snapshots.shelf.filed.is_empty()
 
   if collection.opening == :closed { return }
-  <dialog.Dialog class="folio album" aria-label="Album" on.pointerdown={clicks.note_press(event)} on.close={collection.open(:closed)}>
+  <dialog.Dialog
+    class="folio album"
+    aria-label="Album"
+    on.pointerdown={clicks.note_press(event)}
+    on.close={collection.open(:closed)}
+  >
     <div class="top">
       <h2>"Album " <span id="progress">"{@count} of {Find.all.size} found"</span></h2>
       if collection.opening != :whole and (@count > 1 or @has_snapshots) {
