@@ -1,5 +1,7 @@
 import test_tabs { BoundingBox, BrowserTab, TestColor, css, wait }
-import ./steps { click_at, clues, color_at, host, jump_into, move_to, open_orchard, point, text_of }
+import ./steps {
+  click_at, clues, color_at, host, jump_into, move_to, open_orchard, point, store_album, text_of,
+}
 
 with test_tabs
 
@@ -327,7 +329,7 @@ fn double_click_at(tab: BrowserTab, right: F64, up: F64) {
 test "a double click zooms in on something that's already in the album" {
   set_time_limit(120s)
   tab = open_orchard()
-  tab.store(:local, "album", `{"entries":[{"find":"windfalls","finder":"pigeon"}]}`)
+  store_album(tab, [(:windfalls, :pigeon)])
   double_click_at(tab, -34, -15)
   expect text_of(tab, "#caption") == "Windfall apples." and text_of(tab, "#span") == "67°"
 }
@@ -342,7 +344,7 @@ test "a double click does exactly one thing: it jumps or discovers if it can, an
     ("the windfalls, which are known", -34.0, -15.0, "Pigeon 1/12 67°"),
     ("the dog", -4.0, -13.0, "Dog 1/12 115°"),
   ] {
-    tab.store(:local, "album", `{"entries":[{"find":"windfalls","finder":"pigeon"}]}`)
+    store_album(tab, [(:windfalls, :pigeon)])
     expect (thing, after_double_click(tab, right, up)) == (thing, outcome)
   }
 
@@ -372,7 +374,7 @@ test "Tab reaches the view's angle, and shows what that number means" {
 test "whatever has a tooltip can be reached by Tab, in the orchard and in the album" {
   set_time_limit(120s)
   tab = open_orchard()
-  tab.store(:local, "album", `{"entries":[{"find":"ball","finder":"pigeon"}]}`)
+  store_album(tab, [(:ball, :pigeon)])
   tab.click("Hint")
   tab.press("a")
   expect tab.count(css("[data-tip]")) > 0

@@ -1,5 +1,7 @@
 // Steps that the page tests share.
 import test_tabs { BrowserTab, TestColor, css, open_blank_tab, wait }
+import ./rules/animal { Animal }
+import ./rules/target { Find }
 
 // The window is small unless a test needs another, since every pixel of it has to be traced.
 pub fn open_orchard(width: Int = 380, height: Int = 480) -> BrowserTab {
@@ -135,6 +137,35 @@ pub fn keep(tab: BrowserTab, title: Str) -> Text {
   said = text_of(tab, "form [role=status]")
   tab.press("escape")
   said
+}
+
+// A thing, and the animal that found it.
+pub type Discovery = (Find, Animal)
+
+// What's saved is spelled out here, and not by the page's own types, so a change to its form shows.
+pub fn album_text(album: [Discovery]) -> Text {
+  entries =
+    album.map(((find, finder)) => "\{\"find\":\"{find.name}\",\"finder\":\"{finder.name}\"}")
+  "\{\"entries\":[{entries.join(",")}]}"
+}
+
+// Saves an album, as another tab would.
+pub fn store_album(tab: BrowserTab, album: [Discovery], is_heard: Bool = true) {
+  tab.store(:local, "album", album_text(album), is_heard: is_heard)
+}
+
+// Saves a snapshot, as another tab would. "View 9" faces 90°, and is 100° wide.
+pub fn store_snapshot(
+  tab: BrowserTab,
+  number: Int,
+  from: Animal = :pigeon,
+  degrees_up: Int = -9,
+  is_heard: Bool = true,
+) {
+  gaze = "\{\"bearing\":{number * 10_000},\"elevation\":{degrees_up * 1000},\"span\":100000}"
+  view = "\{\"place\":\"{from.name}\",\"gaze\":{gaze}}"
+  text = "\{\"number\":{number},\"title\":\"View {number}\",\"comparison\":{view}}"
+  tab.store(:local, "snapshot/{number}", text, is_heard: is_heard)
 }
 
 // A full album, as the page saved it before there were snapshots, or domes on the toadstools.

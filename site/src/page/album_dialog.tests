@@ -1,6 +1,7 @@
 import test_tabs { BrowserTab, TestColor, css, wait }
 import ../steps {
-  click_at, full_album, host, is_painted, jump_into, open_orchard, text_of, wait_for_paint,
+  Discovery, album_text, click_at, full_album, host, is_painted, jump_into, open_orchard,
+  store_album, text_of, wait_for_paint,
 }
 
 with test_tabs
@@ -87,7 +88,7 @@ test "what the pigeon can't make out isn't discovered, or named" {
 test "a discovery made in another tab is kept along with this one's" {
   set_time_limit(120s)
   tab = open_orchard()
-  tab.store(:local, "album", `{"entries":[{"find":"toad","finder":"snail"}]}`, is_heard: false)
+  store_album(tab, [(:toad, :snail)], is_heard: false)
   click_at(tab, -34, -15)
   wait(1s)
   tab.click("See all")
@@ -97,14 +98,14 @@ test "a discovery made in another tab is kept along with this one's" {
 test "a saved album that breaks the rules isn't shown, and a new one can be begun" {
   set_time_limit(120s)
   tab = open_orchard()
-  tab.store(:local, "album", `{"entries":[{"find":"toad","finder":"snail"}]}`)
+  store_album(tab, [(:toad, :snail)])
   expect text_of(tab, "#count") == "1/12"
-  tab.store(:local, "album", `{"entries":[{"find":"toad","finder":"pigeon"}]}`)
+  store_album(tab, [(:toad, :pigeon)])
   tab.reload()
   wait(3s)
   expect text_of(tab, "#count") == "0/12"
   click_at(tab, -34, -15)
-  expect tab.stored(:local, "album") == `{"entries":[{"find":"windfalls","finder":"pigeon"}]}`
+  expect tab.stored(:local, "album") == album_text([(:windfalls, :pigeon)])
 }
 
 test "a full album that an earlier version saved opens whole" {
@@ -140,7 +141,7 @@ test "a discovery is credited to the animal that she's in, and nothing is saved 
   expect tab.stored(:local, "album") is none
   click_at(tab, -19, -21)
   wait(1s)
-  expect tab.stored(:local, "album") == `{"entries":[{"find":"ball","finder":"dog"}]}`
+  expect tab.stored(:local, "album") == album_text([(:ball, :dog)])
   expect text_of(tab, "dialog small") == "Found by the dog, and seen here from where it was"
 }
 
@@ -203,26 +204,26 @@ test "the checklist shows riddles until they're solved, and emptying the album a
 test "an open album draws the ball again when another tab has found it anew as the dog" {
   set_time_limit(120s)
   tab = open_orchard()
-  tab.store(:local, "album", `{"entries":[{"find":"ball","finder":"pigeon"}]}`)
+  store_album(tab, [(:ball, :pigeon)])
   tab.press("a")
   wait(1s)
   from_the_tree = portrait_color(tab, "snail", 0.5, 0.5)
 
   // A tab that's left and come back to hears only the last of the changes.
-  tab.store(:local, "album", `{"entries":[{"find":"ball","finder":"dog"}]}`)
+  store_album(tab, [(:ball, :dog)])
   wait(1s)
   expect text_of(tab, "dialog small") == "Found by the dog, and seen here from where it was"
   expect portrait_color(tab, "snail", 0.5, 0.5) != from_the_tree
 }
 
 // The ball is the one thing with two possible finders.
-const saved_albums: List<Text> = [
-  `{"entries":[]}`,
-  `{"entries":[{"find":"ball","finder":"pigeon"}]}`,
-  `{"entries":[{"find":"ball","finder":"dog"}]}`,
-  `{"entries":[{"find":"owl","finder":"dog"}]}`,
-  `{"entries":[{"find":"ball","finder":"pigeon"},{"find":"owl","finder":"dog"}]}`,
-  `{"entries":[{"find":"owl","finder":"dog"},{"find":"ball","finder":"dog"}]}`,
+const saved_albums: List<List<Discovery>> = [
+  [],
+  [(:ball, :pigeon)],
+  [(:ball, :dog)],
+  [(:owl, :dog)],
+  [(:ball, :pigeon), (:owl, :dog)],
+  [(:owl, :dog), (:ball, :dog)],
 ]
 
 // All that the open album says, and a pixel of each of its pictures.
@@ -235,8 +236,8 @@ fn on_view(tab: BrowserTab) -> (Text, List<TestColor>) {
   (text_of(tab, "dialog"), colors)
 }
 
-fn hear_of(tab: BrowserTab, album: Str) {
-  tab.store(:local, "album", album)
+fn hear_of(tab: BrowserTab, album: [Discovery]) {
+  store_album(tab, album)
   wait(200ms)
 }
 
@@ -265,11 +266,11 @@ test "an album that changes while it's open looks just like one that's opened af
 test "an album that's open at a discovery shows the rest once another tab has removed that one" {
   set_time_limit(120s)
   tab = open_orchard()
-  hear_of(tab, `{"entries":[{"find":"ball","finder":"pigeon"}]}`)
+  hear_of(tab, [(:ball, :pigeon)])
   tab.click("A blue ball")
-  hear_of(tab, `{"entries":[]}`)
+  hear_of(tab, [])
   expect tab.has_text(css("dialog"), "Nothing here yet.")
-  hear_of(tab, `{"entries":[{"find":"owl","finder":"dog"}]}`)
+  hear_of(tab, [(:owl, :dog)])
   expect not tab.has_text(css("dialog"), "Nothing here yet.")
   expect text_of(tab, "dialog h3") == "A barn owl"
   expect tab.is_visible("Start a new album") and not tab.is_visible("See all")

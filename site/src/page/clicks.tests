@@ -1,5 +1,7 @@
 import test_tabs { BrowserTab, css, wait }
-import ../steps { Hand, Spot, all_saved, keep, middle_of, open_orchard, place, text_of }
+import ../steps {
+  Hand, Spot, all_saved, keep, middle_of, open_orchard, place, store_album, text_of,
+}
 
 with test_tabs
 
@@ -79,7 +81,7 @@ test "however a click or a tap closes a dialog, a second on that spot changes no
   // The window is wide, since the browser takes a tap that's just outside a dialog to be on it.
   (tab, hand) = (open_orchard(width: 1200, height: 360), each(Hand.all))
   _ = keep(tab, "Barn")
-  tab.store(:local, "album", `{"entries":[{"find":"ball","finder":"pigeon"}]}`)
+  store_album(tab, [(:ball, :pigeon)])
   for (openers, closer) in closings {
     for label in openers { tab.click(label) }
 

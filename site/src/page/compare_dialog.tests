@@ -1,5 +1,5 @@
 import test_tabs { BrowserTab, TestColor, css, wait }
-import ../steps { click_at, host, jump_into, lists, move_to, open_orchard, text_of }
+import ../steps { click_at, host, jump_into, lists, move_to, open_orchard, store_album, text_of }
 
 with test_tabs
 
@@ -61,7 +61,7 @@ test "the lists follow the zoom, and name only what's in the album" {
   tab.click("Compare")
   expect lists(tab, "dialog") == ["1 not found yet", none_of_them, "3 not found yet", none_of_them]
   expect ["ball", "owl", "hedgehog"].all(name => not tab.screen().contains(name))
-  tab.store(:local, "album", `{"entries":[{"find":"ball","finder":"dog"}]}`)
+  store_album(tab, [(:ball, :dog)])
   expect lists(tab, "dialog")
     == ["A blue ball", none_of_them, "A blue ball|2 not found yet", none_of_them]
 }

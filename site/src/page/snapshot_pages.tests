@@ -1,6 +1,7 @@
 import test_tabs { BrowserTab, css, role, wait }
 import ../steps {
-  click_at, full_album, is_painted, jump_into, keep, lists, open_orchard, text_of, wait_for_paint,
+  click_at, full_album, is_painted, jump_into, keep, lists, open_orchard, store_album,
+  store_snapshot, text_of, wait_for_paint,
 }
 
 with test_tabs
@@ -9,14 +10,6 @@ const none_of_them = "None of the twelve"
 const no_room = "There are 24 snapshots already, which is the most. Delete one in the album first."
 
 fn titles(tab: BrowserTab) -> List<Text> { tab.texts(css(".snapshot h3")) }
-
-// Saves a snapshot from the pigeon's place, as another tab would. It faces ten times `number`.
-fn store(tab: BrowserTab, number: Int, is_heard: Bool = true) {
-  gaze = "\{\"bearing\":{number * 10_000},\"elevation\":-9000,\"span\":100000}"
-  comparison = "\{\"place\":\"pigeon\",\"gaze\":{gaze}}"
-  text = "\{\"number\":{number},\"title\":\"View {number}\",\"comparison\":{comparison}}"
-  tab.store(:local, "snapshot/{number}", text, is_heard: is_heard)
-}
 
 test "a snapshot outlasts a reload and a new album, and its lists follow the album" {
   set_time_limit(240s)
@@ -140,12 +133,12 @@ test "two tabs share their snapshots and discoveries, and a bad snapshot is left
 test "a tab that has missed the others' snapshots loses none of them, and keeps to the limit" {
   set_time_limit(120s)
   tab = open_orchard()
-  for number in 1..=23 { store(tab, number, is_heard: false) }
+  for number in 1..=23 { store_snapshot(tab, number, is_heard: false) }
 
   _ = keep(tab, "Mine")
   expect tab.stored_keys(:local).size == 24
   tab.store(:local, "snapshot/1", none)
-  store(tab, 30, is_heard: false)
+  store_snapshot(tab, 30, is_heard: false)
   tab.press("+")
   expect keep(tab, "One too many") == no_room
   tab.press("a")
@@ -156,7 +149,7 @@ test "the snapshot that's on screen is painted first, from its own place, and th
   set_time_limit(240s)
   tab = open_orchard()
   jump_into(tab, "dog")
-  for number in 0..3 { store(tab, number) }
+  for number in 0..3 { store_snapshot(tab, number) }
 
   tab.press("a")
   tab.scroll_by(css("dialog"), 0, 100_000)
@@ -211,7 +204,7 @@ test "there's room for 24, retitling takes none, and deleting asks first and mak
 test "retitling changes one title and nothing else, unless it's refused or canceled" {
   set_time_limit(120s)
   tab = open_orchard()
-  for number in 1..=2 { store(tab, number) }
+  for number in 1..=2 { store_snapshot(tab, number) }
 
   tab.press("a")
   tab.click("Retitle View 1")
@@ -239,13 +232,13 @@ test "retitling changes one title and nothing else, unless it's refused or cance
 test "while one tab asks about a snapshot, another's changes are neither lost nor undone" {
   set_time_limit(120s)
   tab = open_orchard()
-  tab.store(:local, "album", `{"entries":[{"find":"ball","finder":"pigeon"}]}`)
-  for number in 1..=3 { store(tab, number) }
+  store_album(tab, [(:ball, :pigeon)])
+  for number in 1..=3 { store_snapshot(tab, number) }
 
   tab.press("a")
   tab.click("Delete View 2")
-  store(tab, 4)
-  store(tab, 5, is_heard: false)
+  store_snapshot(tab, 4)
+  store_snapshot(tab, 5, is_heard: false)
   tab.click("Delete it")
   expect titles(tab) == ["View 5", "View 4", "View 3", "View 1"]
 
@@ -259,7 +252,7 @@ test "while one tab asks about a snapshot, another's changes are neither lost no
 test "no shortcut works behind the album once its last snapshot is deleted" {
   set_time_limit(120s)
   tab = open_orchard()
-  store(tab, 1)
+  store_snapshot(tab, 1)
   tab.press("a")
   tab.click("Delete View 1")
   tab.click("Delete it")
@@ -272,12 +265,12 @@ test "no shortcut works behind the album once its last snapshot is deleted" {
 test "the album has a Snapshots button only when it's open whole, and has some" {
   set_time_limit(120s)
   tab = open_orchard()
-  tab.store(:local, "album", `{"entries":[{"find":"ball","finder":"pigeon"}]}`)
+  store_album(tab, [(:ball, :pigeon)])
   tab.press("a")
   expect text_of(tab, ".top button") == "Keep looking"
   tab.store(:local, "snapshot/bad", "unreadable")
   expect text_of(tab, ".top button") == "Keep looking"
-  store(tab, 1)
+  store_snapshot(tab, 1)
   expect text_of(tab, ".top button") == "Snapshots|Keep looking"
   tab.press("escape")
   tab.click("A blue ball")
@@ -288,7 +281,7 @@ test "Snapshots brings their heading to just below the top bar, from above or be
   set_time_limit(240s)
   tab = open_orchard()
   tab.store(:local, "album", full_album)
-  for number in 1..=3 { store(tab, number) }
+  for number in 1..=3 { store_snapshot(tab, number) }
 
   tab.press("a")
   for width in [320, 390, 900] {

@@ -1,5 +1,7 @@
 import test_tabs { BrowserTab, css, wait }
-import ../steps { Hand, Spot, click_at, jump_into, keep, middle_of, open_orchard, place, text_of }
+import ../steps {
+  Hand, Spot, click_at, jump_into, keep, middle_of, open_orchard, place, store_album, text_of,
+}
 
 with test_tabs
 
@@ -17,7 +19,7 @@ fn drag_right(tab: BrowserTab, hand: Hand, pixels: F64) {
 }
 
 fn set_off_for_the_ladybird(tab: BrowserTab) {
-  tab.store(:local, "album", `{"entries":[{"find":"ladybird","finder":"pigeon"}]}`)
+  store_album(tab, [(:ladybird, :pigeon)])
   jump_into(tab, "dog")
   for label in ["Open the album", "Go there: A ladybird"] { tab.click(label) }
 }

@@ -1,6 +1,7 @@
 import test_tabs { BrowserTab, css, role, wait }
 import ../steps {
-  all_saved, click_at, clues, full_album, host, jump_into, keep, open_orchard, place, text_of,
+  all_saved, click_at, clues, full_album, host, jump_into, keep, open_orchard, place, store_album,
+  store_snapshot, text_of,
 }
 
 with test_tabs
@@ -8,14 +9,6 @@ with test_tabs
 fn go_there(tab: BrowserTab, title: Str) {
   tab.click("Open the album")
   tab.click("Go there: {title}")
-}
-
-// Saves a snapshot such as "bee 9", which is from the bee's place and faces 90°.
-fn store(tab: BrowserTab, animal: Str, number: Int) {
-  gaze = "\{\"bearing\":{number * 10_000},\"elevation\":30000,\"span\":100000}"
-  comparison = "\{\"place\":\"{animal}\",\"gaze\":{gaze}}"
-  text = "\{\"number\":{number},\"title\":\"{animal} {number}\",\"comparison\":{comparison}}"
-  tab.store(:local, "snapshot/{number}", text)
 }
 
 test "Go there ends at the view that was kept, so keeping it again only retitles it" {
@@ -88,9 +81,9 @@ test "Go there changes nothing that's saved" {
 test "the pigeon gets to the bee's view by way of the dog, which is seen to make out the bee" {
   set_time_limit(120s)
   tab = open_orchard()
-  store(tab, "bee", 9)
+  store_snapshot(tab, 9, from: :bee, degrees_up: 30)
   before = all_saved(tab)
-  go_there(tab, "bee 9")
+  go_there(tab, "View 9")
   expect host(tab) == "Pigeon" and text_of(tab, "#caption") == "You can make out the dog."
   wait(800ms)
   expect host(tab) == "Dog" and text_of(tab, "#caption") == "You can make out the bee."
@@ -102,8 +95,8 @@ test "the pigeon gets to the bee's view by way of the dog, which is seen to make
 test "nothing that she does between two jumps discovers, compares or changes where she ends" {
   set_time_limit(120s)
   tab = open_orchard()
-  store(tab, "bee", 9)
-  go_there(tab, "bee 9")
+  store_snapshot(tab, 9, from: :bee, degrees_up: 30)
+  go_there(tab, "View 9")
   wait(600ms)
   for key in ["h", "enter", "c"] { tab.press(key) }
 
@@ -119,19 +112,19 @@ test "nothing that she does between two jumps discovers, compares or changes whe
 test "Go there takes over from a jump, or from another Go there at any point on the way" {
   set_time_limit(240s)
   tab = open_orchard()
-  store(tab, "bee", 9)
-  store(tab, "pigeon", 18)
+  store_snapshot(tab, 9, from: :bee, degrees_up: 30)
+  store_snapshot(tab, 18, from: :pigeon, degrees_up: 30)
   tab.click("Look for the dog")
   tab.press("enter")
-  go_there(tab, "pigeon 18")
+  go_there(tab, "View 18")
   wait(1s)
   expect place(tab) == "Pigeon, S 180°, 30° up, 100°"
 
   // These fall in the first blink, between the two, and in the second.
   for delay in [200ms, 800ms, 1400ms] {
-    go_there(tab, "bee 9")
+    go_there(tab, "View 9")
     wait(delay)
-    go_there(tab, "pigeon 18")
+    go_there(tab, "View 18")
     wait(2500ms)
     expect (delay, place(tab)) == (delay, "Pigeon, S 180°, 30° up, 100°")
   }
@@ -185,7 +178,7 @@ test "Go there on the ball ends in the dog that found it, though the pigeon can 
 test "the second click of a double click on Go there doesn't fall on the picture behind it" {
   set_time_limit(120s)
   tab = open_orchard()
-  tab.store(:local, "album", `{"entries":[{"find":"ball","finder":"pigeon"}]}`)
+  store_album(tab, [(:ball, :pigeon)])
   tab.click("Open the album")
   tab.point_at("Go there: A blue ball", 5, 30)
   for _ in 0..2 {
@@ -214,7 +207,7 @@ test "on a phone with everything full, she skips to a snapshot, and goes to the 
   tab = open_orchard()
   tab.resize(390, 800)
   tab.store(:local, "album", full_album)
-  for number in 1..=23 { store(tab, "dog", number) }
+  for number in 1..=23 { store_snapshot(tab, number, from: :dog, degrees_up: 30) }
 
   _ = keep(tab, title)
   tab.scroll_by(css("aside"), 0, 100_000)
@@ -252,8 +245,8 @@ test "the picture ends on screen and focused after two jumps, from an album that
 test "she still arrives if the album is opened on the way, and another tab deletes the snapshot" {
   set_time_limit(120s)
   tab = open_orchard()
-  store(tab, "bee", 9)
-  go_there(tab, "bee 9")
+  store_snapshot(tab, 9, from: :bee, degrees_up: 30)
+  go_there(tab, "View 9")
   tab.press("a")
   tab.store(:local, "snapshot/9", none)
   wait(1800ms)
