@@ -1,6 +1,7 @@
 import test_tabs { BoundingBox, BrowserTab, TestColor, css, wait }
 import ./steps {
-  click_at, clues, color_at, host, jump_into, move_to, open_orchard, point, store_album, text_of,
+  Discovery, click_at, clues, color_at, double_click, host, jump_into, keep_looking, move_to,
+  open_orchard, point, spot_at, state, store_album, text_of,
 }
 
 with test_tabs
@@ -167,10 +168,7 @@ test "nothing but a jump takes the visitor out of the bee, which can't make out 
       for key in ["left", "right", "up", "down", "+", "-", "enter", "h", "enter"] { tab.press(key) }
 
       wait(1s)
-      tab.click("Keep looking")
-
-      // The album's button is on the same spot, so any sooner it would be a double click.
-      wait(600ms)
+      keep_looking(tab)
       for label in ["Open the album", "Start a new album", "Empty it"] { tab.click(label) }
 
       tab.press("escape")
@@ -316,49 +314,32 @@ test "nothing is outlined or named until it's made out" {
   expect clues(tab) == ("You can make out the dog.", "Borrow its eyes", 1)
 }
 
-fn double_click_at(tab: BrowserTab, right: F64, up: F64) {
-  move_to(tab, right, up)
-  for _ in 0..2 {
-    tab.pointer_down()
-    tab.pointer_up()
-  }
-
-  wait(1s)
-}
-
 test "a double click zooms in on something that's already in the album" {
   set_time_limit(120s)
   tab = open_orchard()
   store_album(tab, [(:windfalls, :pigeon)])
-  double_click_at(tab, -34, -15)
+  double_click(tab, spot_at(tab, -34, -15), gap: 0ms)
   expect text_of(tab, "#caption") == "Windfall apples." and text_of(tab, "#span") == "67°"
 }
 
 test "a double click does exactly one thing: it jumps or discovers if it can, and otherwise zooms" {
   set_time_limit(240s)
   tab = open_orchard()
-  for (thing, right, up, outcome) in [
-    ("the sky", 15.0, 30.0, "Pigeon 1/12 67°"),
-    ("the owl, which is too faint", 4.0, 13.4, "Pigeon 1/12 67°"),
-    ("the ladybird, which is a speck", 29.5, 8.9, "Pigeon 1/12 67°"),
-    ("the windfalls, which are known", -34.0, -15.0, "Pigeon 1/12 67°"),
-    ("the dog", -4.0, -13.0, "Dog 1/12 115°"),
+  known: List<Discovery> = [(:windfalls, :pigeon)]
+  for (thing, album, right, up, ending, dialogs) in [
+    ("the sky", known, 15.0, 30.0, "Pigeon, NE 23°, 21° up, 67°", 0),
+    ("the owl, which is too faint", known, 4.0, 13.4, "Pigeon, N 12°, 4° up, 67°", 0),
+    ("the ladybird, which is a speck", known, 29.4, 8.9, "Pigeon, NE 37°, 0° down, 67°", 0),
+    ("the windfalls, which are known", known, -34.0, -15.0, "Pigeon, NW 334°, 24° down, 67°", 0),
+    ("the dog", known, -4.0, -13.0, "Dog, E 80°, 4° down, 115°", 0),
+    ("the windfalls, which are new", [], -34.0, -15.0, "Pigeon, NW 334°, 24° down, 100°", 1),
   ] {
-    store_album(tab, [(:windfalls, :pigeon)])
-    expect (thing, after_double_click(tab, right, up)) == (thing, outcome)
+    store_album(tab, album)
+    tab.reload()
+    wait(3s)
+    double_click(tab, spot_at(tab, right, up), gap: 0ms)
+    expect (thing, state(tab)) == (thing, (ending, "1/12", dialogs))
   }
-
-  // The windfalls are new to an empty album.
-  tab.store(:local, "album", none)
-  expect after_double_click(tab, -34, -15) == "Pigeon 1/12 100°"
-}
-
-// Whose eyes she has, how full the album is and how wide the view is, starting from the first view.
-fn after_double_click(tab: BrowserTab, right: F64, up: F64) -> Text {
-  tab.reload()
-  wait(3s)
-  double_click_at(tab, right, up)
-  "{host(tab)} {text_of(tab, "#count")} {text_of(tab, "#span")}"
 }
 
 test "Tab reaches the view's angle, and shows what that number means" {

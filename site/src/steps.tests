@@ -23,49 +23,46 @@ pub fn point(tab: BrowserTab, right: F64, up: F64) -> (F64, F64) {
   (box.width / 2.0 + right * pixels_per_degree, box.height / 2.0 - up * pixels_per_degree)
 }
 
-pub fn move_to(tab: BrowserTab, right: F64, up: F64) {
-  (x, y) = point(tab, right, up)
-  tab.point_at(css("#view"), x, y)
+// A point of the window. If it's meant to be `on` something, a step fails when that's covered
+// there.
+pub data Spot { x: F64, y: F64, on: Text? = none }
+
+pub fn spot_at(tab: BrowserTab, right: F64, up: F64) -> Spot {
+  (box, (x, y)) = (tab.bounding_box(css("#view")), point(tab, right, up))
+  Spot { x: box.x + x, y: box.y + y, on: css("#view") }
 }
-
-pub fn click_at(tab: BrowserTab, right: F64, up: F64) {
-  move_to(tab, right, up)
-  tab.pointer_down()
-  tab.pointer_up()
-}
-
-pub type Hand = mouse | finger
-
-// A point of the window, whatever is there.
-pub data Spot { x: F64, y: F64 }
 
 pub fn middle_of(tab: BrowserTab, target: Str) -> Spot {
   box = tab.bounding_box(target)
   Spot { x: box.x + box.width / 2.0, y: box.y + box.height / 2.0 }
 }
 
-// A step has to be aimed by way of something that no dialog covers.
-fn front(tab: BrowserTab) -> Text {
+// A step is aimed at a point of some element, which no dialog may cover.
+fn Spot.aim(self, tab: BrowserTab) -> (Text, F64, F64) {
   layers = ["dialog.confirm", "dialog dialog", "dialog"]
-  css(layers.first_where(layer => tab.count(css(layer)) > 0) else "html")
+  target = @on else css(layers.first_where(layer => tab.count(css(layer)) > 0) else "html")
+  box = tab.bounding_box(target)
+  (target, @x - box.x, @y - box.y)
 }
 
+pub type Hand = mouse | finger
+
 pub fn Hand.press(self, tab: BrowserTab, spot: Spot) {
-  box = tab.bounding_box(front(tab))
+  (target, x, y) = spot.aim(tab)
   match self {
     :mouse => {
-      tab.point_at(front(tab), spot.x - box.x, spot.y - box.y)
+      tab.point_at(target, x, y)
       tab.pointer_down()
     }
-    :finger => tab.finger_down(front(tab), spot.x - box.x, spot.y - box.y)
+    :finger => tab.finger_down(target, x, y)
   }
 }
 
 pub fn Hand.slide(self, tab: BrowserTab, to: Spot) {
-  box = tab.bounding_box(front(tab))
+  (target, x, y) = to.aim(tab)
   match self {
-    :mouse => tab.point_at(front(tab), to.x - box.x, to.y - box.y)
-    :finger => tab.finger_move(front(tab), to.x - box.x, to.y - box.y)
+    :mouse => tab.point_at(target, x, y)
+    :finger => tab.finger_move(target, x, y)
   }
 }
 
@@ -79,6 +76,22 @@ pub fn Hand.lift(self, tab: BrowserTab) {
 pub fn Hand.click(self, tab: BrowserTab, spot: Spot) {
   @press(tab, spot)
   @lift(tab)
+}
+
+// Two clicks that are `gap` apart, and time for whatever they begin.
+pub fn double_click(tab: BrowserTab, spot: Spot, gap: Duration = 150ms) {
+  Hand.mouse.click(tab, spot)
+  wait(gap)
+  Hand.mouse.click(tab, spot)
+  wait(1s)
+}
+
+pub fn click_at(tab: BrowserTab, right: F64, up: F64) {
+  Hand.mouse.click(tab, spot_at(tab, right, up))
+}
+
+pub fn move_to(tab: BrowserTab, right: F64, up: F64) {
+  Hand.mouse.slide(tab, spot_at(tab, right, up))
 }
 
 pub fn color_at(tab: BrowserTab, right: F64, up: F64) -> TestColor {
@@ -103,6 +116,8 @@ pub fn wait_for_paint(tab: BrowserTab, part: Str) {
   panic("it wasn't painted in five seconds")
 }
 
+pub const none_of_them = "None of the twelve"
+
 // The lists under the pigeon's, the bee's, the dog's and the snail's pictures in this part.
 pub fn lists(tab: BrowserTab, part: Str) -> List<Text> {
   List.filled_by(4, i => text_of(tab, "{part} figure:nth-child({i + 1}) li"))
@@ -114,6 +129,11 @@ pub fn place(tab: BrowserTab) -> Text {
   "{host(tab)}, {text_of(tab, "#direction")}, {text_of(tab, "#span")}"
 }
 
+// Where she is, how full the album is, and how many dialogs are open.
+pub fn state(tab: BrowserTab) -> (Text, Text, Int) {
+  (place(tab), text_of(tab, "#count"), tab.count(css("dialog")))
+}
+
 pub fn all_saved(tab: BrowserTab) -> List<(Text, Text?)> {
   tab.stored_keys(:local).map(key => (key, tab.stored(:local, key)))
 }
@@ -123,10 +143,28 @@ pub fn clues(tab: BrowserTab) -> (Text, Text, Int) {
   (text_of(tab, "#caption"), text_of(tab, ".caption button"), tab.count(css(".stage .outline")))
 }
 
-pub fn jump_into(tab: BrowserTab, animal: Str) {
+// A jump lands this long after it begins.
+pub const blink = 450ms
+
+pub fn begin_jump(tab: BrowserTab, animal: Str) {
   tab.click("Look for the {animal}")
   tab.click("Borrow its eyes")
-  wait(500ms)
+}
+
+pub fn jump_into(tab: BrowserTab, animal: Str) {
+  begin_jump(tab, animal)
+  wait(blink + 50ms)
+}
+
+pub fn go_there(tab: BrowserTab, title: Str) {
+  tab.click("Open the album")
+  tab.click("Go there: {title}")
+}
+
+// The album's button is behind this one, so a click on that any sooner would be a double click.
+pub fn keep_looking(tab: BrowserTab) {
+  tab.click("Keep looking")
+  wait(600ms)
 }
 
 // Keeps the present view, and returns what the page says of that.

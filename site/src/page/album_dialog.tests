@@ -1,7 +1,7 @@
 import test_tabs { BrowserTab, TestColor, css, wait }
 import ../steps {
-  Discovery, album_text, click_at, full_album, host, is_painted, jump_into, open_orchard,
-  store_album, text_of, wait_for_paint,
+  Discovery, album_text, click_at, full_album, host, is_painted, jump_into, keep_looking,
+  open_orchard, store_album, text_of, wait_for_paint,
 }
 
 with test_tabs
@@ -186,12 +186,10 @@ test "the checklist shows riddles until they're solved, and emptying the album a
   tab.click("Hint")
   tab.click("Add to album")
   wait(1s)
-  tab.click("Keep looking")
+  keep_looking(tab)
   expect text_of(tab, ".checklist li")
     == "Windfall apples|Spots on a leaf, close by|Trouble, high and far away|A toy left out in the grass"
 
-  // This button is under Keep looking, so any sooner it would be a double click.
-  wait(600ms)
   tab.click("Open the album")
   tab.click("Start a new album")
   tab.click("Cancel")

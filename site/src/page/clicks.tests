@@ -1,21 +1,10 @@
 import test_tabs { BrowserTab, css, wait }
 import ../steps {
-  Hand, Spot, all_saved, keep, middle_of, open_orchard, place, store_album, text_of,
+  Hand, Spot, all_saved, double_click, keep, middle_of, open_orchard, place, state, store_album,
+  text_of,
 }
 
 with test_tabs
-
-fn double_click(tab: BrowserTab, spot: Spot, gap: Duration = 150ms) {
-  Hand.mouse.click(tab, spot)
-  wait(gap)
-  Hand.mouse.click(tab, spot)
-  wait(1s)
-}
-
-// Where she is, how full the album is, and how many dialogs are open.
-fn state(tab: BrowserTab) -> (Text, Text, Int) {
-  (place(tab), text_of(tab, "#count"), tab.count(css("dialog")))
-}
 
 fn turn(tab: BrowserTab, lefts: Int, downs: Int) {
   for _ in 0..lefts { tab.press("left") }

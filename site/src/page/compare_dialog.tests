@@ -1,9 +1,10 @@
 import test_tabs { BrowserTab, TestColor, css, wait }
-import ../steps { click_at, host, jump_into, lists, move_to, open_orchard, store_album, text_of }
+import ../steps {
+  click_at, host, jump_into, lists, move_to, none_of_them, open_orchard, state, store_album,
+  text_of,
+}
 
 with test_tabs
-
-const none_of_them = "None of the twelve"
 
 // The color so many degrees right of the middle and above it, in a picture that's `span` wide.
 fn plate_color(tab: BrowserTab, eyes: Str, span: F64, right: F64, up: F64) -> TestColor {
@@ -16,10 +17,6 @@ fn plate_color(tab: BrowserTab, eyes: Str, span: F64, right: F64, up: F64) -> Te
 // The hatching shows through wherever the canvas is clear.
 fn is_hatched(tab: BrowserTab, eyes: Str, span: F64, right: F64, up: F64) -> Bool {
   plate_color(tab, eyes, span, right, up).a == 0
-}
-
-fn whereabouts(tab: BrowserTab) -> Text {
-  "{host(tab)}, {text_of(tab, "#direction")}, {text_of(tab, "#span")}, {text_of(tab, "#count")}"
 }
 
 test "C compares the opening view, the same in any window, and closing leaves her as she was" {
@@ -51,7 +48,7 @@ test "C compares the opening view, the same in any window, and closing leaves he
 
   expect tab.count(css("figcaption small")) == 0
   tab.click("Close")
-  expect tab.count(css("dialog")) == 0 and whereabouts(tab) == "Pigeon, N 8°, 9° down, 100°, 0/12"
+  expect state(tab) == ("Pigeon, N 8°, 9° down, 100°", "0/12", 0)
 }
 
 test "the lists follow the zoom, and name only what's in the album" {
@@ -132,7 +129,7 @@ test "nothing jumps, discovers or turns behind a comparison" {
   tab.click(css(".plate-pigeon"))
   wait(600ms)
   tab.press("escape")
-  expect tab.count(css("dialog")) == 0 and whereabouts(tab) == "Pigeon, N 8°, 9° down, 100°, 0/12"
+  expect state(tab) == ("Pigeon, N 8°, 9° down, 100°", "0/12", 0)
 
   // Enter closes it, and doesn't go on to discover what's in the middle.
   for key in ["h", "c", "enter"] { tab.press(key) }

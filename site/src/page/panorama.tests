@@ -15,42 +15,42 @@ with test_tabs
 data Aim { bearing: F64, elevation: F64, span: F64, seen: F64 = 1.0 }
 
 // A pixel of the page, and the direction that it should show.
-data Spot { bearing: F64, elevation: F64, color: TestColor }
+data Sample { bearing: F64, elevation: F64, color: TestColor }
 
-data Reading { spots: List<Spot>, degrees_per_pixel: F64 }
+data Reading { samples: List<Sample>, degrees_per_pixel: F64 }
 
 fn read_back(tab: BrowserTab, selector: Str, aim: Aim) -> Reading {
   box = tab.bounding_box(css(selector))
   degrees_per_pixel = aim.span / box.width
-  spots = List.filled_by(60, i => {
+  samples = List.filled_by(60, i => {
     x = box.width * (0.5 + aim.seen * (F64(i % 10) - 4.5) / 10.0)
     y = box.height * (F64(i / 10) + 0.5) / 6.0
-    Spot {
+    Sample {
       bearing: aim.bearing + (x - box.width / 2.0) * degrees_per_pixel,
       elevation: aim.elevation - (y - box.height / 2.0) * degrees_per_pixel,
       color: tab.color_at(css(selector), x, y),
     }
   })
 
-  Reading { spots, degrees_per_pixel }
+  Reading { samples, degrees_per_pixel }
 }
 
 // How far the page is from the view from `place` through `eyes`, on average, out of 255.
 fn Reading.distance(self, scene: Scene, place: Animal, eyes: Animal) -> Int {
   step = max(in_degrees(eyes.grain), @degrees_per_pixel) / 4.0
   var total = 0
-  for spot in @spots {
+  for sample in @samples {
     var light = darkness
     for i in 0..25 {
       (right, up) = (F64(i % 5 - 2) * step, F64(i / 5 - 2) * step)
-      light += orchard.look(scene, place, spot.bearing + right, spot.elevation + up).light
+      light += orchard.look(scene, place, sample.bearing + right, sample.elevation + up).light
     }
 
     (r, g, b) = retina.of(eyes).color(light / 25.0).bytes()
-    total += (spot.color.r - r).abs() + (spot.color.g - g).abs() + (spot.color.b - b).abs()
+    total += (sample.color.r - r).abs() + (sample.color.g - g).abs() + (sample.color.b - b).abs()
   }
 
-  total / (3 * @spots.size)
+  total / (3 * @samples.size)
 }
 
 // Whose place and whose eyes the canvas looks most like, or none if it looks like nobody's. The

@@ -1,12 +1,11 @@
 import test_tabs { BrowserTab, css, role, wait }
 import ../steps {
-  click_at, full_album, is_painted, jump_into, keep, lists, open_orchard, store_album,
+  click_at, full_album, is_painted, jump_into, keep, lists, none_of_them, open_orchard, store_album,
   store_snapshot, text_of, wait_for_paint,
 }
 
 with test_tabs
 
-const none_of_them = "None of the twelve"
 const no_room = "There are 24 snapshots already, which is the most. Delete one in the album first."
 
 fn titles(tab: BrowserTab) -> List<Text> { tab.texts(css(".snapshot h3")) }

@@ -1,11 +1,10 @@
 import test_tabs { BrowserTab, css, wait }
 import ../steps {
-  Hand, Spot, click_at, jump_into, keep, middle_of, open_orchard, place, store_album, text_of,
+  Hand, Spot, begin_jump, blink, click_at, go_there, jump_into, keep, middle_of, open_orchard,
+  place, store_album, text_of,
 }
 
 with test_tabs
-
-const blink = 450ms
 
 fn right_of_middle(tab: BrowserTab, pixels: F64) -> Spot {
   middle = middle_of(tab, css("#view"))
@@ -21,14 +20,13 @@ fn drag_right(tab: BrowserTab, hand: Hand, pixels: F64) {
 fn set_off_for_the_ladybird(tab: BrowserTab) {
   store_album(tab, [(:ladybird, :pigeon)])
   jump_into(tab, "dog")
-  for label in ["Open the album", "Go there: A ladybird"] { tab.click(label) }
+  go_there(tab, "A ladybird")
 }
 
 test "a drag just after a jump, or just after the page opens, leaves the zoom as it was" {
   set_time_limit(240s)
   tab = open_orchard(width: 1280, height: 800)
-  for label in ["Look for the dog", "Borrow its eyes"] { tab.click(label) }
-
+  begin_jump(tab, "dog")
   wait(blink + 200ms)
   drag_right(tab, :mouse, 20)
   expect place(tab) == "Dog, E 78°, 4° down, 115°"
@@ -61,8 +59,7 @@ type Glide = opening | jump | go_there | hint | zoom_in | zoom_out | wheel | cli
 
 // Goes back to the opening view, which has been kept as "Home", and begins a glide from there.
 fn Glide.begin(self, tab: BrowserTab) {
-  for label in ["Open the album", "Go there: Home"] { tab.click(label) }
-
+  go_there(tab, "Home")
   wait(4s)
   match self {
     :opening => tab.reload()
@@ -105,8 +102,7 @@ test "only what's dragged after a jump has landed turns her, however little came
 
   // Three pixels are too few to have told the drag from a click.
   for before in [0.0, 3.0, -50.0] {
-    for label in ["Look for the dog", "Borrow its eyes"] { tab.click(label) }
-
+    begin_jump(tab, "dog")
     hand.press(tab, right_of_middle(tab, 0))
     hand.slide(tab, right_of_middle(tab, before))
     wait(blink + 50ms)

@@ -1,15 +1,10 @@
 import test_tabs { BrowserTab, css, role, wait }
 import ../steps {
-  all_saved, click_at, clues, full_album, host, jump_into, keep, open_orchard, place, store_album,
-  store_snapshot, text_of,
+  Hand, Spot, all_saved, click_at, clues, double_click, full_album, go_there, host, jump_into, keep,
+  keep_looking, open_orchard, place, store_album, store_snapshot, text_of,
 }
 
 with test_tabs
-
-fn go_there(tab: BrowserTab, title: Str) {
-  tab.click("Open the album")
-  tab.click("Go there: {title}")
-}
 
 test "Go there ends at the view that was kept, so keeping it again only retitles it" {
   set_time_limit(120s)
@@ -137,10 +132,7 @@ test "Go there centers a discovery, which is outlined and named, and the album s
   for label in ["Look closer", "Add to album"] { tab.click(label) }
 
   wait(600ms)
-  tab.click("Keep looking")
-
-  // The album's button is on the same spot, so any sooner it would be a double click.
-  wait(600ms)
+  keep_looking(tab)
   for key in ["-", "up"] {
     for _ in 0..10 { tab.press(key) }
   }
@@ -180,19 +172,13 @@ test "the second click of a double click on Go there doesn't fall on the picture
   tab = open_orchard()
   store_album(tab, [(:ball, :pigeon)])
   tab.click("Open the album")
-  tab.point_at("Go there: A blue ball", 5, 30)
-  for _ in 0..2 {
-    tab.pointer_down()
-    tab.pointer_up()
-    wait(150ms)
-  }
-
-  wait(500ms)
+  button = tab.bounding_box("Go there: A blue ball")
+  corner = Spot { x: button.x + 5.0, y: button.y + 30.0 }
+  double_click(tab, corner)
   expect place(tab) == "Pigeon, N 12°, 17° down, 18°" and tab.is_focused(css("#view"))
 
   // A later click there is her own.
-  tab.pointer_down()
-  tab.pointer_up()
+  Hand.mouse.click(tab, corner)
   expect text_of(tab, "#direction") != "N 12°, 17° down"
 }
 
