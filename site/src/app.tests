@@ -1,7 +1,7 @@
 import test_tabs { BoundingBox, BrowserTab, TestColor, css, wait }
 import ./steps {
-  Discovery, click_at, clues, color_at, double_click, host, jump_into, keep_looking, move_to,
-  open_orchard, point, spot_at, state, store_album, text_of,
+  click_at, clues, color_at, host, jump_into, keep_looking, open_orchard, point, store_album,
+  text_of,
 }
 
 with test_tabs
@@ -60,38 +60,6 @@ test "at the widest zoom there's sky past straight up, and ground past straight 
     ground = color_at(tab, right, -down)
     expect ground.g > ground.r > ground.b and ground.g > 60
   }
-}
-
-test "a drag carries the orchard with it, and a click turns to the spot" {
-  set_time_limit(120s)
-  tab = open_orchard()
-  move_to(tab, 20, 0)
-  tab.pointer_down()
-  move_to(tab, -10, -5)
-  tab.pointer_up()
-  expect text_of(tab, "#direction") == "NE 38°, 4° down"
-  click_at(tab, 30, 14)
-  expect text_of(tab, "#direction") == "E 68°, 10° up"
-}
-
-test "a pinch zooms, and a finger that's interrupted lets go" {
-  set_time_limit(120s)
-  tab = open_orchard()
-  (x, y) = point(tab, 0, 0)
-  tab.finger_down(css("#view"), x - 40.0, y)
-  tab.finger_down(css("#view"), x + 40.0, y, finger: 2)
-  tab.finger_move(css("#view"), x - 80.0, y)
-  tab.finger_move(css("#view"), x + 80.0, y, finger: 2)
-  tab.cancel_touch()
-  move_to(tab, 10, 10)
-  expect text_of(tab, "#span") == "50°" and text_of(tab, "#direction") == "N 8°, 9° down"
-}
-
-test "the wheel zooms" {
-  set_time_limit(120s)
-  tab = open_orchard()
-  tab.scroll_by(css("#view"), 0, -100)
-  expect (try text_of(tab, "#span").replace("°", "").to_int()) < 90
 }
 
 test "a chain of jumps visits every animal, and each has its own field of view" {
@@ -230,19 +198,6 @@ test "on a phone on its side, the opening caption covers no part of the dog" {
   }
 }
 
-test "a drag that the album interrupts doesn't go on after it's closed" {
-  set_time_limit(120s)
-  tab = open_orchard()
-  click_at(tab, -34, -15)
-  move_to(tab, 20, 10)
-  tab.pointer_down()
-  wait(1s)
-  tab.pointer_up()
-  tab.press("escape")
-  move_to(tab, -20, 10)
-  expect text_of(tab, "#direction") == "NW 334°, 24° down"
-}
-
 test "the picture changes with the eyes" {
   set_time_limit(120s)
   tab = open_orchard()
@@ -312,34 +267,6 @@ test "nothing is outlined or named until it's made out" {
   expect clues(tab) == ("Something is here, but it's too small for a snail's eyes.", "", 0)
   tab.click("Look for the dog")
   expect clues(tab) == ("You can make out the dog.", "Borrow its eyes", 1)
-}
-
-test "a double click zooms in on something that's already in the album" {
-  set_time_limit(120s)
-  tab = open_orchard()
-  store_album(tab, [(:windfalls, :pigeon)])
-  double_click(tab, spot_at(tab, -34, -15), gap: 0ms)
-  expect text_of(tab, "#caption") == "Windfall apples." and text_of(tab, "#span") == "67°"
-}
-
-test "a double click does exactly one thing: it jumps or discovers if it can, and otherwise zooms" {
-  set_time_limit(240s)
-  tab = open_orchard()
-  known: List<Discovery> = [(:windfalls, :pigeon)]
-  for (thing, album, right, up, ending, dialogs) in [
-    ("the sky", known, 15.0, 30.0, "Pigeon, NE 23°, 21° up, 67°", 0),
-    ("the owl, which is too faint", known, 4.0, 13.4, "Pigeon, N 12°, 4° up, 67°", 0),
-    ("the ladybird, which is a speck", known, 29.4, 8.9, "Pigeon, NE 37°, 0° down, 67°", 0),
-    ("the windfalls, which are known", known, -34.0, -15.0, "Pigeon, NW 334°, 24° down, 67°", 0),
-    ("the dog", known, -4.0, -13.0, "Dog, E 80°, 4° down, 115°", 0),
-    ("the windfalls, which are new", [], -34.0, -15.0, "Pigeon, NW 334°, 24° down, 100°", 1),
-  ] {
-    store_album(tab, album)
-    tab.reload()
-    wait(3s)
-    double_click(tab, spot_at(tab, right, up), gap: 0ms)
-    expect (thing, state(tab)) == (thing, (ending, "1/12", dialogs))
-  }
 }
 
 test "Tab reaches the view's angle, and shows what that number means" {

@@ -1,7 +1,7 @@
 import test_tabs { BrowserTab, css, wait }
 import ../steps {
-  Hand, Spot, all_saved, double_click, keep, middle_of, open_orchard, place, state, store_album,
-  text_of,
+  Discovery, Hand, Spot, all_saved, double_click, keep, middle_of, open_orchard, place, spot_at,
+  state, store_album, text_of,
 }
 
 with test_tabs
@@ -176,4 +176,47 @@ test "the picture and the dialogs agree on what a double click is: one spot, wit
     is_ignored = place(tab) == before
     expect (gap, right, up, zooms, is_ignored) == (gap, right, up, is_double, is_double)
   }
+}
+
+test "a double click zooms in on something that's already in the album" {
+  set_time_limit(120s)
+  tab = open_orchard()
+  store_album(tab, [(:windfalls, :pigeon)])
+  double_click(tab, spot_at(tab, -34, -15), gap: 0ms)
+  expect text_of(tab, "#caption") == "Windfall apples." and text_of(tab, "#span") == "67°"
+}
+
+test "a double click does exactly one thing: it jumps or discovers if it can, and otherwise zooms" {
+  set_time_limit(240s)
+  tab = open_orchard()
+  known: List<Discovery> = [(:windfalls, :pigeon)]
+  for (thing, album, right, up, ending, dialogs) in [
+    ("the sky", known, 15.0, 30.0, "Pigeon, NE 23°, 21° up, 67°", 0),
+    ("the owl, which is too faint", known, 4.0, 13.4, "Pigeon, N 12°, 4° up, 67°", 0),
+    ("the ladybird, which is a speck", known, 29.4, 8.9, "Pigeon, NE 37°, 0° down, 67°", 0),
+    ("the windfalls, which are known", known, -34.0, -15.0, "Pigeon, NW 334°, 24° down, 67°", 0),
+    ("the dog", known, -4.0, -13.0, "Dog, E 80°, 4° down, 115°", 0),
+    ("the windfalls, which are new", [], -34.0, -15.0, "Pigeon, NW 334°, 24° down, 100°", 1),
+  ] {
+    store_album(tab, album)
+    tab.reload()
+    wait(3s)
+    double_click(tab, spot_at(tab, right, up), gap: 0ms)
+    expect (thing, state(tab)) == (thing, (ending, "1/12", dialogs))
+  }
+}
+
+test "the second click of a double click on Go there doesn't fall on the picture behind it" {
+  set_time_limit(120s)
+  tab = open_orchard()
+  store_album(tab, [(:ball, :pigeon)])
+  tab.click("Open the album")
+  button = tab.bounding_box("Go there: A blue ball")
+  corner = Spot { x: button.x + 5.0, y: button.y + 30.0 }
+  double_click(tab, corner)
+  expect place(tab) == "Pigeon, N 12°, 17° down, 18°" and tab.is_focused(css("#view"))
+
+  // A later click there is her own.
+  Hand.mouse.click(tab, corner)
+  expect text_of(tab, "#direction") != "N 12°, 17° down"
 }

@@ -1,7 +1,7 @@
 import test_tabs { BrowserTab, css, wait }
 import ../steps {
-  Hand, Spot, begin_jump, blink, click_at, go_there, jump_into, keep, middle_of, open_orchard,
-  place, store_album, text_of,
+  Hand, Spot, begin_jump, blink, click_at, go_there, jump_into, keep, middle_of, move_to,
+  open_orchard, place, point, store_album, text_of,
 }
 
 with test_tabs
@@ -114,4 +114,49 @@ test "only what's dragged after a jump has landed turns her, however little came
     expect (before, place(tab)) == (before, "Dog, NE 61°, 4° down, 115°")
     jump_into(tab, "pigeon")
   }
+}
+
+test "a drag carries the orchard with it, and a click turns to the spot" {
+  set_time_limit(120s)
+  tab = open_orchard()
+  move_to(tab, 20, 0)
+  tab.pointer_down()
+  move_to(tab, -10, -5)
+  tab.pointer_up()
+  expect text_of(tab, "#direction") == "NE 38°, 4° down"
+  click_at(tab, 30, 14)
+  expect text_of(tab, "#direction") == "E 68°, 10° up"
+}
+
+test "a drag that the album interrupts doesn't go on after it's closed" {
+  set_time_limit(120s)
+  tab = open_orchard()
+  click_at(tab, -34, -15)
+  move_to(tab, 20, 10)
+  tab.pointer_down()
+  wait(1s)
+  tab.pointer_up()
+  tab.press("escape")
+  move_to(tab, -20, 10)
+  expect text_of(tab, "#direction") == "NW 334°, 24° down"
+}
+
+test "a pinch zooms, and a finger that's interrupted lets go" {
+  set_time_limit(120s)
+  tab = open_orchard()
+  (x, y) = point(tab, 0, 0)
+  tab.finger_down(css("#view"), x - 40.0, y)
+  tab.finger_down(css("#view"), x + 40.0, y, finger: 2)
+  tab.finger_move(css("#view"), x - 80.0, y)
+  tab.finger_move(css("#view"), x + 80.0, y, finger: 2)
+  tab.cancel_touch()
+  move_to(tab, 10, 10)
+  expect text_of(tab, "#span") == "50°" and text_of(tab, "#direction") == "N 8°, 9° down"
+}
+
+test "the wheel zooms" {
+  set_time_limit(120s)
+  tab = open_orchard()
+  tab.scroll_by(css("#view"), 0, -100)
+  expect (try text_of(tab, "#span").replace("°", "").to_int()) < 90
 }

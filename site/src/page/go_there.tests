@@ -1,7 +1,7 @@
 import test_tabs { BrowserTab, css, role, wait }
 import ../steps {
-  Hand, Spot, all_saved, click_at, clues, double_click, full_album, go_there, host, jump_into, keep,
-  keep_looking, open_orchard, place, store_album, store_snapshot, text_of,
+  all_saved, click_at, clues, full_album, go_there, host, jump_into, keep, keep_looking,
+  open_orchard, place, store_snapshot, text_of,
 }
 
 with test_tabs
@@ -165,21 +165,6 @@ test "Go there on the ball ends in the dog that found it, though the pigeon can 
   wait(500ms)
   expect place(tab) == "Dog, N 21°, 15° down, 46°" and tab.is_focused(css("#view"))
   expect clues(tab) == ("A blue ball.", "See it in the album", 1) and all_saved(tab) == before
-}
-
-test "the second click of a double click on Go there doesn't fall on the picture behind it" {
-  set_time_limit(120s)
-  tab = open_orchard()
-  store_album(tab, [(:ball, :pigeon)])
-  tab.click("Open the album")
-  button = tab.bounding_box("Go there: A blue ball")
-  corner = Spot { x: button.x + 5.0, y: button.y + 30.0 }
-  double_click(tab, corner)
-  expect place(tab) == "Pigeon, N 12°, 17° down, 18°" and tab.is_focused(css("#view"))
-
-  // A later click there is her own.
-  Hand.mouse.click(tab, corner)
-  expect text_of(tab, "#direction") != "N 12°, 17° down"
 }
 
 fn is_on_screen(tab: BrowserTab, target: Str, top: F64 = -1.0) -> Bool {
