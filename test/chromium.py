@@ -119,13 +119,24 @@ def within(seconds, condition):
 
 
 class Files(http.server.SimpleHTTPRequestHandler):
+    def __init__(self, *args, missing):
+        self.missing = missing
+        super().__init__(*args, directory=os.environ["SITE"])
+
+    def do_GET(self):
+        if self.path.endswith(self.missing):
+            self.send_error(404)
+        else:
+            super().do_GET()
+
     def log_message(self, *_):
         pass
 
 
 @contextlib.contextmanager
-def open_orchard(width, height, flags=()):
-    files = functools.partial(Files, directory=os.environ["SITE"])
+def open_orchard(width, height, flags=(), missing=()):
+    """Files whose names end as one of `missing` does aren't served."""
+    files = functools.partial(Files, missing=missing)
     server = http.server.ThreadingHTTPServer(("127.0.0.1", 0), files)
     threading.Thread(target=server.serve_forever, daemon=True).start()
     with tempfile.TemporaryDirectory(ignore_cleanup_errors=True) as profile:

@@ -1,5 +1,7 @@
 import test_tabs { BoundingBox, css, wait }
-import ../steps { click_at, clues, jump_into, open_orchard, point, text_of }
+import ../steps {
+  Hand, Spot, click_at, clues, jump_into, open_orchard, place, point, state, store_album, text_of,
+}
 
 with test_tabs
 
@@ -40,5 +42,27 @@ test "on a phone on its side, the opening caption covers no part of the dog" {
 
     expect text_of(tab, "#caption") == "Drag to look around. Click what catches your eye."
     expect (width, caption.overlaps(dog)) == (width, false)
+  }
+}
+
+test "Enter looks closer at a speck, then adds it, and from then on opens the album at it" {
+  set_time_limit(240s)
+  tab = open_orchard(width: 1280, height: 800)
+  store_album(tab, [(:windfalls, :pigeon)])
+  Hand.mouse.click(tab, Spot { x: 757, y: 299 })
+  expect place(tab) == "Pigeon, NE 37°, 0° down, 100°"
+  expect clues(tab) == ("There's a speck here. What could it be?", "Look closer", 0)
+
+  tab.press("enter")
+  wait(1s)
+  expect state(tab) == ("Pigeon, NE 37°, 0° down, 8°", "1/12", 0)
+  expect clues(tab) == ("You've spotted something.", "Add to album", 1)
+
+  for _ in 0..2 {
+    tab.press("enter")
+    wait(1s)
+    expect (text_of(tab, "#progress"), text_of(tab, "dialog h3")) == ("2 of 12 found", "A ladybird")
+    tab.press("escape")
+    expect tab.count(css("dialog")) == 0
   }
 }

@@ -220,3 +220,12 @@ test "the second click of a double click on Go there doesn't fall on the picture
   Hand.mouse.click(tab, corner)
   expect text_of(tab, "#direction") != "N 12°, 17° down"
 }
+
+test "a right click on the dog does nothing" {
+  set_time_limit(120s)
+  tab = open_orchard(width: 1280, height: 800)
+  Hand.mouse.slide(tab, Spot { x: 446, y: 503, on: css("#view") })
+  tab.right_click(css("#view"))
+  wait(1s)
+  expect place(tab) == "Pigeon, N 8°, 9° down, 100°"
+}

@@ -28,3 +28,12 @@ test "zoom stops at the pigeon's field of view, and at its closest" {
 
   expect text_of(tab, "#span") == "8°" and tab.is_disabled("Zoom in")
 }
+
+test "the = key zooms in once, and so does that key with Shift" {
+  set_time_limit(120s)
+  tab = open_orchard(width: 1280, height: 800)
+  tab.press("=")
+  expect text_of(tab, "#span") == "67°"
+  tab.press("shift++")
+  expect text_of(tab, "#span") == "44°"
+}

@@ -1,5 +1,5 @@
 import test_tabs { BrowserTab, css, wait }
-import ../steps { jump_into, open_orchard, text_of }
+import ../steps { Discovery, jump_into, open_orchard, store_album, text_of }
 
 with test_tabs
 
@@ -35,4 +35,26 @@ test "the swatches show that red is green to the dog, and that it has no ultravi
 fn swatch(tab: BrowserTab, label: Str) -> Text {
   position = tab.texts(css(".swatches li")).find(label) else panic("there's no such swatch")
   tab.attribute(css(".swatches li:nth-child({position + 1}) span"), "style") else ""
+}
+
+test "the line under the checklist says which animal to try, once the pigeon's things are found" {
+  set_time_limit(120s)
+  tab = open_orchard(width: 1280, height: 800)
+  expect text_of(tab, "#next") == "Click on another animal to borrow its eyes."
+
+  pigeons: List<Discovery> = [
+    (:windfalls, :pigeon), (:ladybird, :pigeon), (:buzzard, :pigeon), (:ball, :pigeon),
+  ]
+  dogs: List<Discovery> = [(:hedgehog, :dog), (:owl, :dog)]
+  bees: List<Discovery> = [(:bullseye, :bee), (:spider, :bee), (:brimstone, :bee)]
+  snails: List<Discovery> = [(:toad, :snail), (:gills, :snail), (:eggs, :snail)]
+  for (found, line) in [
+    (pigeons, "That's all that a pigeon can find. Try the dog next."),
+    (pigeons + dogs + snails, "That's all that a pigeon can find. Try the dog next."),
+    (pigeons + dogs + bees, "That's all that a pigeon can find. Try the snail next."),
+    (pigeons + dogs + bees + snails, "Your album is full. Wander as you like."),
+  ] {
+    store_album(tab, found)
+    expect (text_of(tab, "#count"), text_of(tab, "#next")) == ("{found.size}/12", line)
+  }
 }

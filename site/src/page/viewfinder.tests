@@ -160,3 +160,18 @@ test "the wheel zooms" {
   tab.scroll_by(css("#view"), 0, -100)
   expect (try text_of(tab, "#span").replace("°", "").to_int()) < 90
 }
+
+test "a pinch just after a jump zooms from where the view is heading" {
+  set_time_limit(240s)
+  tab = open_orchard(width: 1280, height: 800)
+  begin_jump(tab, "dog")
+  wait(blink + 200ms)
+  (x, y) = point(tab, 0, 0)
+  tab.finger_down(css("#view"), x - 40.0, y)
+  tab.finger_down(css("#view"), x + 40.0, y, finger: 2)
+  tab.finger_move(css("#view"), x - 60.0, y)
+  tab.finger_move(css("#view"), x + 60.0, y, finger: 2)
+  for finger in 1..=2 { tab.finger_up(finger: finger) }
+
+  expect place(tab) == "Dog, E 80°, 4° down, 77°"
+}
