@@ -4,7 +4,7 @@ import widgets/tooltips
 import ./page/album_dialog { AlbumDialog }
 import ./page/bar { Bar }
 import ./page/blackout { ReloadNotice }
-import ./page/clicks
+import ./page/clicks { GuardedPage }
 import ./page/collection
 import ./page/compare_dialog { CompareDialog }
 import ./page/keys
@@ -29,17 +29,11 @@ claim never uses Album.new except [collection.saved, collection.ask_to_empty]
 // A snapshot changes in just two ways too: by being saved, and by her asking to delete it.
 claim never uses snapshots.write except [snapshots.save, snapshots.ask_to_delete]
 
+// No dialog goes around the guard against a double click that closes it.
+claim never uses dialog.Dialog except [clicks.GuardedDialog]
+
 view Page() {
-  <main
-    class="app dark"
-    on.mount={
-      clicks.guard_behind_dialogs()
-      blackout.watch_canvases()
-    }
-    on.pointerdown={clicks.note_press(event)}
-    on.pointerup={clicks.note_lift(event)}
-    on.keydown={keys.press(event)}
-  >
+  <GuardedPage class="app dark" on.mount={blackout.watch_canvases()} on.keydown={keys.press(event)}>
     <Bar/>
     <Stage/>
     <Ribbon/>
@@ -49,5 +43,5 @@ view Page() {
     <dialog.ConfirmDialog/>
     <ReloadNotice/>
     <tooltips.Tooltips/>
-  </main>
+  </GuardedPage>
 }

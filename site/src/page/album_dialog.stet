@@ -1,8 +1,7 @@
 // The album, open at one discovery or at all of them.
 import icons { Icon }
-import widgets/dialog
 import ../rules/target { Find }
-import ./clicks
+import ./clicks { GuardedDialog }
 import ./collection
 import ./snapshot_pages { SnapshotPages }
 import ./snapshots
@@ -13,12 +12,7 @@ pub view AlbumDialog() {
   live has_snapshots = not snapshots.shelf.filed.is_empty()
 
   if collection.opening == :closed { return }
-  <dialog.Dialog
-    class="folio album"
-    aria-label="Album"
-    on.pointerdown={clicks.note_press(event)}
-    on.close={collection.open(:closed)}
-  >
+  <GuardedDialog class="folio album" aria-label="Album" on.close={collection.open(:closed)}>
     <div class="top">
       <h2>"Album " <span id="progress">"{@count} of {Find.all.size} found"</span></h2>
       if collection.opening != :whole and (@count > 1 or @has_snapshots) {
@@ -49,5 +43,5 @@ pub view AlbumDialog() {
       }
       if collection.opening == :whole { <SnapshotPages/> }
     </div>
-  </dialog.Dialog>
+  </GuardedDialog>
 }

@@ -1,6 +1,6 @@
 // The present view, through all four pairs of eyes.
-import widgets/dialog
 import ../rules/comparison { Comparison }
+import ./clicks { GuardedDialog }
 import ./comparing
 import ./foursome { Foursome }
 import ./snapshots { Outcome }
@@ -10,7 +10,7 @@ import ./words
 pub view CompareDialog() {
   comparison = comparing.shown else return
 
-  <dialog.Dialog class="folio comparison" aria-label="Comparison" on.close={comparing.close()}>
+  <GuardedDialog class="folio comparison" aria-label="Comparison" on.close={comparing.close()}>
     <div class="top">
       <h2>"Four pairs of eyes " <span id="vantage">{words.vantage(comparison)}</span></h2>
       <button autofocus on.click={comparing.close()}>"Close"</button>
@@ -19,7 +19,7 @@ pub view CompareDialog() {
       <Keep comparison={comparison}/>
       <Foursome comparison={comparison}/>
     </div>
-  </dialog.Dialog>
+  </GuardedDialog>
 }
 
 view Keep(comparison: Comparison) {

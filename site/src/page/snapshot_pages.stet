@@ -1,6 +1,6 @@
 // The part of the album that has the snapshots.
-import widgets/dialog
 import ../rules/shelf { Filed, most_snapshots }
+import ./clicks { GuardedDialog }
 import ./foursome { Foursome }
 import ./go_there { GoThere }
 import ./snapshots { Outcome }
@@ -74,11 +74,11 @@ view Retitle(filed: Filed, on.close) {
     if result is some(:retitled) { on.close() } else { @outcome = result }
   }
 
-  <dialog.Dialog aria-label="Retitle" on.close={on.close()}>
+  <GuardedDialog aria-label="Retitle" on.close={on.close()}>
     <h2>"Retitle the snapshot"</h2>
     <TitleForm present={filed.snapshot.title} outcome={edit @outcome} on.save={save(value)}>
       <button class="primary">"Save"</button>
       <button type="button" on.click={on.close()}>"Cancel"</button>
     </TitleForm>
-  </dialog.Dialog>
+  </GuardedDialog>
 }

@@ -1,66 +1,18 @@
-// The main picture, and the gestures that turn and zoom it.
+// The main picture, and what lies over it. What a press on it does is in clicks.stet.
 import browser
 import icons { Icon }
-import extra/gestures { Motion }
+import extra/gestures
 import ../rules/angle { in_degrees }
 import ../rules/sight { Sighting }
 import ./camera { shortest_turn }
 import ./caption { Caption }
 import ./clicks
-import ./collection
 import ./comparing
 import ./darkroom
 import ./viewfinder
 import ./visitor
 import ./whereabouts
 import ./words
-
-var pointers = gestures.Pointers.new()
-var first_tap: PointerEvent? = none
-var is_second_tap = false
-var last_tap_acted = false
-
-// Where a press had crept to during a blink, while it might still have been a tap.
-var crept_to: PointerEvent? = none
-
-// A press that was under way when a dialog opened mustn't turn or jump behind it.
-task let_go {
-  restart on collection.opening, comparing.shown
-
-  @pointers = gestures.Pointers.new()
-}
-
-fn press(event: PointerEvent) {
-  @pointers.press(event)
-  @crept_to = none
-  @is_second_tap = @first_tap.take() is some(first) and clicks.is_double(first, event)
-}
-
-fn move(event: PointerEvent) {
-  motion = @pointers.move(event) else {
-    if visitor.is_on_her_way { @crept_to = event }
-    return
-  }
-
-  // A drag's first motion goes back to the press, but what came before a landing doesn't count.
-  if @crept_to.take() is some(from) and from.id == event.id {
-    viewfinder.drag(Motion { ..motion, dx: event.x - from.x, dy: event.y - from.y })
-  } else {
-    viewfinder.drag(motion)
-  }
-}
-
-fn tap(event: PointerEvent) {
-  // The first tap has already turned to the spot. If it jumped or discovered, that's enough.
-  if @is_second_tap {
-    if not @last_tap_acted { visitor.zoom_in() }
-    return
-  }
-
-  @first_tap = event
-  viewfinder.center_on(event.x, event.y)
-  @last_tap_acted = visitor.act_on_click()
-}
 
 pub view Stage() {
   live animal = visitor.visit.animal
@@ -73,12 +25,12 @@ pub view Stage() {
       tabindex="0"
       autofocus
       aria-label="The orchard, as the {@animal.name} sees it"
-      class.is-held={@pointers.count() > 0}
+      class.is-held={clicks.is_picture_held}
       on.mount={await viewfinder.keep_painted(element)}
-      on.pointerdown={if event.button == 0 and not clicks.is_ignored(event) { press(event) }}
-      on.pointermove={move(event)}
-      on.pointerup={if @pointers.lift(event) { tap(event) }}
-      on.pointercancel={@pointers.cancel(event)}
+      on.pointerdown={clicks.press(event)}
+      on.pointermove={clicks.move(event)}
+      on.pointerup={clicks.lift(event)}
+      on.pointercancel={clicks.cancel(event)}
       on.keydown.enter.prevent={if not event.repeat { visitor.act() }}
       on.wheel={
         event.prevent_default()
