@@ -1,5 +1,5 @@
 // The present view, through all four pairs of eyes.
-import ../rules/comparison { Comparison }
+import ../rules/vantage { Vantage }
 import ./clicks { GuardedDialog }
 import ./comparing
 import ./foursome { Foursome }
@@ -8,27 +8,27 @@ import ./title_form { TitleForm }
 import ./words
 
 pub view CompareDialog() {
-  comparison = comparing.shown else return
+  vantage = comparing.shown else return
 
   <GuardedDialog class="folio comparison" aria-label="Comparison" on.close={comparing.close()}>
     <div class="top">
-      <h2>"Four pairs of eyes " <span id="vantage">{words.vantage(comparison)}</span></h2>
+      <h2>"Four pairs of eyes " <span id="vantage">{words.vantage(vantage)}</span></h2>
       <button autofocus on.click={comparing.close()}>"Close"</button>
     </div>
     <div class="pictures">
-      <Keep comparison={comparison}/>
-      <Foursome comparison={comparison}/>
+      <Keep vantage={vantage}/>
+      <Foursome vantage={vantage}/>
     </div>
   </GuardedDialog>
 }
 
-view Keep(comparison: Comparison) {
+view Keep(vantage: Vantage) {
   var outcome: Outcome? = none
 
   <TitleForm
-    present={snapshots.shelf.snapshot_of(comparison)?.snapshot.title else ""}
+    present={snapshots.shelf.snapshot_of(vantage)?.snapshot.title else ""}
     outcome={edit @outcome}
-    on.save={@outcome = snapshots.keep(comparison, value)}
+    on.save={@outcome = snapshots.keep(vantage, value)}
   >
     <button class="primary">"Keep"</button>
   </TitleForm>

@@ -2,7 +2,8 @@
 import browser
 import icons { Icon }
 import ../rules/animal { Animal }
-import ../rules/comparison { Comparison, Tally }
+import ../rules/comparison { Tally }
+import ../rules/vantage { Vantage }
 import ./bar { icon_of }
 import ./blackout
 import ./collection
@@ -12,23 +13,23 @@ import ./words
 
 const unpainted = "#2d3a30"
 
-pub view Foursome(comparison: Comparison) {
+pub view Foursome(vantage: Vantage) {
   <div class="foursome">
     for eyes in Animal.all {
       <figure>
         <canvas
-          key={(comparison, blackout.recoveries)}
+          key={(vantage, blackout.recoveries)}
           class="plate-{eyes.name}"
           width={plate_width}
           height={plate_height}
           role="img"
-          aria-label="The view from the {comparison.place.name}'s place, through the {eyes.name}'s eyes"
-          on.mount={await paint(element, comparison, eyes)}
+          aria-label="The view from the {vantage.place.name}'s place, through the {eyes.name}'s eyes"
+          on.mount={await paint(element, vantage, eyes)}
         ></canvas>
         <figcaption>
           <b><Icon name={icon_of(eyes)}/>{eyes.title}</b>
-          <Catches tally={comparison.tally(eyes, collection.album)}/>
-          if plate.seen_by(eyes, comparison.gaze.span) != whole_plate {
+          <Catches tally={comparison.tally(vantage, eyes, collection.album)}/>
+          if plate.seen_by(eyes, vantage.gaze.span) != whole_plate {
             <small>"Blind where it's hatched"</small>
           }
         </figcaption>
@@ -49,13 +50,13 @@ view Catches(tally: Tally) {
 }
 
 // The hatching is the canvas's background, which shows wherever nothing is painted.
-fn paint(canvas: HTMLCanvasElement, comparison: Comparison, eyes: Animal) {
-  seen = plate.seen_by(eyes, comparison.gaze.span)
+fn paint(canvas: HTMLCanvasElement, vantage: Vantage, eyes: Animal) {
+  seen = plate.seen_by(eyes, vantage.gaze.span)
   pen = canvas.get_context("2d") else return
   pen.fill_style = unpainted
   pen.fill_rect(seen.left, seen.top, seen.right - seen.left, seen.bottom - seen.top)
 
-  pieces = seen.cut_up()
-    .map(it => Piece { shot: :patch(comparison, eyes, it), left: it.left, top: it.top })
+  pieces =
+    seen.cut_up().map(it => Piece { shot: :patch(vantage, eyes, it), left: it.left, top: it.top })
   await easel.paint(canvas, pieces)
 }

@@ -2,8 +2,8 @@
 import ../rules/album { Entry }
 import ../rules/angle { in_degrees }
 import ../rules/animal { Animal }
-import ../rules/comparison { Comparison }
 import ../rules/survey
+import ../rules/vantage { Vantage }
 import ../scene/picture { Frame }
 import ./camera { Tile }
 import ./plate { Patch }
@@ -15,13 +15,13 @@ pub const portrait_pixels = 300
 pub type Shot =
   | tile(Animal, Tile)
   | portrait(Entry, eyes: Animal)
-  | patch(Comparison, eyes: Animal, Patch)
+  | patch(Vantage, eyes: Animal, Patch)
 
 pub fn Shot.frame(self) -> Frame {
   match self {
     :tile(_, tile) => tile.frame()
     :portrait(entry, _) => portrait_frame(entry)
-    :patch(comparison, _, patch) => patch.frame(comparison.gaze)
+    :patch(vantage, _, patch) => patch.frame(vantage.gaze)
   }
 }
 

@@ -36,10 +36,10 @@ view SnapshotPage(filed: Filed) {
     <header>
       <div class="title">
         <h3>{filed.snapshot.title}</h3>
-        <small>{words.vantage(filed.snapshot.comparison)}</small>
+        <small>{words.vantage(filed.snapshot.vantage)}</small>
       </div>
       <div class="buttons">
-        <GoThere title={filed.snapshot.title} goal={filed.snapshot.comparison}/>
+        <GoThere title={filed.snapshot.title} goal={filed.snapshot.vantage}/>
         <button
           class="ghost"
           aria-label="Retitle {filed.snapshot.title}"
@@ -59,7 +59,7 @@ view SnapshotPage(filed: Filed) {
     if @is_stuck {
       <p class="alert danger" role="alert">"The browser couldn't delete it."</p>
     }
-    <Foursome comparison={filed.snapshot.comparison}/>
+    <Foursome vantage={filed.snapshot.vantage}/>
     if @is_retitling {
       <Retitle filed={filed} on.close={@is_retitling = false}/>
     }

@@ -5,8 +5,8 @@ import json
 import page
 import storage
 import widgets/dialog
-import ../rules/comparison { Comparison }
 import ../rules/shelf { Filed, Shelf, title_from }
+import ../rules/vantage { Vantage }
 
 const prefix = "snapshot/"
 
@@ -25,11 +25,11 @@ fn load() -> Shelf {
 // A tab can miss another's change, so this also comes before each change of its own.
 fn catch_up() { @shelf = load() }
 
-pub fn keep(comparison: Comparison, typed: Str) -> Outcome {
+pub fn keep(vantage: Vantage, typed: Str) -> Outcome {
   title = title_from(typed) else return :too_long
   catch_up()
   new_id = page.uuid()
-  filed = @shelf.keeping(comparison, title, new_id) else return :full
+  filed = @shelf.keeping(vantage, title, new_id) else return :full
   if not save(filed) { return :not_saved }
   if filed.id == new_id { :kept } else { :retitled }
 }

@@ -27,7 +27,7 @@ export fn shoot(studio: Studio, shot: Shot) -> List<u8> {
   (from, eyes) = match shot {
     :tile(animal, _) => (animal, animal)
     :portrait(entry, eyes) => (entry.finder, eyes)
-    :patch(comparison, eyes, _) => (comparison.place, eyes)
+    :patch(vantage, eyes, _) => (vantage.place, eyes)
   }
 
   picture.develop(eyes, shot.frame(), (x, y) => orchard.pictured(studio.scene, from, x, y))
@@ -40,7 +40,7 @@ spec fn rightful_place(shot: Shot) -> Animal {
   match shot {
     :tile(animal, _) => animal
     :portrait(entry, _) => entry.finder
-    :patch(comparison, _, _) => comparison.place
+    :patch(vantage, _, _) => vantage.place
   }
 }
 

@@ -2,11 +2,11 @@
 import math { pi }
 import ../rules/album { Entry }
 import ../rules/angle { in_degrees }
-import ../rules/comparison { Comparison }
 import ../rules/gaze { Gaze }
 import ../rules/sight { Sighting }
 import ../rules/survey
 import ../rules/target { Find, Target, targets }
+import ../rules/vantage { Vantage }
 import ../rules/visit { can_make_out }
 import ./camera { Camera, Placed }
 import ./plate { Patch }
@@ -94,10 +94,7 @@ test "an album picture has the whole discovery in its middle, with the same fram
 
 test "a comparison is as coarse as each eye, even closer than that eye can zoom" {
   studio = open()
-  ladybird = Comparison {
-    place: :pigeon,
-    gaze: Gaze { bearing: 37_468, elevation: -100, span: 8000 },
-  }
+  ladybird = Vantage { place: :pigeon, gaze: Gaze { bearing: 37_468, elevation: -100, span: 8000 } }
 
   row = Patch { left: 300, top: 240, right: 420, bottom: 241 }
 

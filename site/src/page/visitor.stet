@@ -1,8 +1,8 @@
 // The things that the visitor can do.
 import ../rules/angle { from_degrees }
 import ../rules/animal { Animal }
-import ../rules/comparison { Comparison }
 import ../rules/target { Target }
+import ../rules/vantage { Vantage }
 import ../rules/visit { can_make_out }
 import ./camera { Camera }
 import ./collection
@@ -56,7 +56,7 @@ pub fn face(target: Target) {
 }
 
 // Closes the album, and takes her to a view by the jumps that she could have made herself.
-pub action go_to(goal: Comparison) {
+pub action go_to(goal: Vantage) {
   restart if running
 
   claim never uses collection.discover

@@ -1,8 +1,8 @@
 // Whose eyes the visitor has, and where she's looking. Only this file can change that, so it's kept
 // small: it turns her and it jumps, by the rules' own methods, and does nothing else.
 import ../rules/animal { Animal }
-import ../rules/comparison { Comparison }
 import ../rules/target { Target }
+import ../rules/vantage { Vantage }
 import ../rules/visit { Visit }
 
 // This is how long the eyelids take to close, in stage.css.
@@ -22,7 +22,7 @@ pub fn look(bearing: Int, elevation: Int, span: Int) { @visit.look(bearing, elev
 
 pub fn face(target: Target) { @visit.face(target) }
 
-pub fn head_for(goal: Comparison) -> Animal? { @visit.head_for(goal) }
+pub fn head_for(goal: Vantage) -> Animal? { @visit.head_for(goal) }
 
 // The jump is judged at once, and takes effect while the eyes are shut.
 pub action jump(to: Animal) {

@@ -2,12 +2,12 @@
 import ../rules/album { Album }
 import ../rules/angle { degree, in_degrees }
 import ../rules/animal { Animal }
-import ../rules/comparison { Comparison }
 import ../rules/gaze { Gaze }
 import ../rules/shelf { longest_title, most_snapshots }
 import ../rules/sight { Verdict }
 import ../rules/survey
 import ../rules/target { Find }
+import ../rules/vantage { Vantage }
 import ../rules/visit { stepping_stone }
 import ./snapshots { Outcome }
 
@@ -25,9 +25,9 @@ pub fn direction(gaze: Gaze) -> Text {
   "{point} {bearing}°, {tilt}° {if gaze.elevation < 0 { "down" } else { "up" }}"
 }
 
-pub fn vantage(comparison: Comparison) -> Text {
-  span = in_degrees(comparison.gaze.span).to_fixed(0)
-  "From the {comparison.place.name}'s place: {direction(comparison.gaze)}, {span}° wide"
+pub fn vantage(vantage: Vantage) -> Text {
+  span = in_degrees(vantage.gaze.span).to_fixed(0)
+  "From the {vantage.place.name}'s place: {direction(vantage.gaze)}, {span}° wide"
 }
 
 pub fn notice(of: Outcome) -> Text {

@@ -2,7 +2,7 @@
 // change to one never writes another.
 import json { Json }
 import unicode
-import ./comparison { Comparison }
+import ./vantage { Vantage }
 
 pub const most_snapshots = 24
 pub const longest_title = 40
@@ -10,8 +10,13 @@ pub const longest_title = 40
 pub type Title = Text where 1 <= it.char_count() <= longest_title and unicode.trim(it) == it
 
 // A newer one has a higher `number`. A saved one that breaks a `where` can't be read.
-pub data Snapshot { number: Int, title: Title, comparison: Comparison }
-pub Snapshot is Json { is_saved = true }
+pub data Snapshot { number: Int, title: Title, vantage: Vantage }
+
+// "comparison" is the name in the snapshots that visitors have already saved.
+pub Snapshot is Json {
+  vantage as "comparison"
+  is_saved = true
+}
 
 pub data Filed { key id: Text, snapshot: Snapshot }
 
@@ -20,7 +25,7 @@ pub type Shelf { pub readonly filed: List<Filed>, pub readonly left_out: Int }
   claim @filed.size <= 24
   claim every later in 0..@filed.size {
     every earlier in 0..later {
-      not @filed[earlier].snapshot.comparison.is_same_view(@filed[later].snapshot.comparison)
+      not @filed[earlier].snapshot.vantage.is_same_view(@filed[later].snapshot.vantage)
     }
   }
 
@@ -51,9 +56,7 @@ pub fn Shelf.new(saved: [(Text, Text)]) -> Shelf {
   for at, it in oldest_first {
     invariant every done in oldest_first[..at] { is_accounted_for(done, filed) }
 
-    if filed.size < most_snapshots and find(filed, it.snapshot.comparison) is none {
-      filed.push(it)
-    }
+    if filed.size < most_snapshots and find(filed, it.snapshot.vantage) is none { filed.push(it) }
   }
 
   Shelf { filed, left_out: saved.size - filed.size }
@@ -63,27 +66,27 @@ fn readable(saved: [(Text, Text)]) -> List<Filed> {
   saved.filter_map(((id, text)) => Filed { id, snapshot: try json.try_decode<Snapshot>(text) })
 }
 
-fn find(filed: [Filed], comparison: Comparison) -> Filed? {
-  filed.first_where(it => it.snapshot.comparison.is_same_view(comparison))
+fn find(filed: [Filed], vantage: Vantage) -> Filed? {
+  filed.first_where(it => it.snapshot.vantage.is_same_view(vantage))
 }
 
 spec fn is_accounted_for(it: Filed, filed: [Filed]) -> Bool {
   filed.size == 24 or any other in filed {
-    other == it or other.snapshot.comparison.is_same_view(it.snapshot.comparison)
+    other == it or other.snapshot.vantage.is_same_view(it.snapshot.vantage)
   }
 }
 
-pub fn Shelf.snapshot_of(self, comparison: Comparison) -> Filed? { find(@filed, comparison) }
+pub fn Shelf.snapshot_of(self, vantage: Vantage) -> Filed? { find(@filed, vantage) }
 
 // The one thing to save when she keeps a comparison, or none if there's no room for it.
-pub fn Shelf.keeping(self, comparison: Comparison, title: Title, new_id: Str) -> Filed? {
-  spec is_known = any it in @filed { it.snapshot.comparison.is_same_view(comparison) }
+pub fn Shelf.keeping(self, vantage: Vantage, title: Title, new_id: Str) -> Filed? {
+  spec is_known = any it in @filed { it.snapshot.vantage.is_same_view(vantage) }
   claim (result is none) == (not is_known and @filed.size == 24)
 
   // The same view again changes only the title, so its snapshot stays where it stands.
   claim if is_known {
     any it in @filed {
-      it.snapshot.comparison.is_same_view(comparison)
+      it.snapshot.vantage.is_same_view(vantage)
         and result == Filed { id: it.id, snapshot: Snapshot { ..it.snapshot, title } }
     }
   }
@@ -92,18 +95,18 @@ pub fn Shelf.keeping(self, comparison: Comparison, title: Title, new_id: Str) ->
   claim if not is_known and result is some(new) {
     new.id == new_id
       and new.snapshot.title == title
-      and new.snapshot.comparison == comparison
+      and new.snapshot.vantage == vantage
       and every it in @filed {
         it.snapshot.number < new.snapshot.number or it.snapshot.number == Int.max_value()
       }
   }
 
-  if @snapshot_of(comparison) is some(it) { return it.retitled(title) }
+  if @snapshot_of(vantage) is some(it) { return it.retitled(title) }
   if @filed.size == most_snapshots { return none }
   newest = @filed.map(it => it.snapshot.number).max() else 0
 
   // Only a number that was written by hand can be the largest Int.
-  Filed { id: new_id, snapshot: Snapshot { number: newest.saturating_add(1), title, comparison } }
+  Filed { id: new_id, snapshot: Snapshot { number: newest.saturating_add(1), title, vantage } }
 }
 
 pub fn Filed.retitled(self, title: Title) -> Filed {
@@ -113,7 +116,7 @@ pub fn Filed.retitled(self, title: Title) -> Filed {
 // Keeping a snapshot's very view retitles that one and no neighbor, even with no room for another.
 pub proof fn keeping_again_only_retitles(shelf: Shelf, title: Title, new_id: Str) {
   claim every it in shelf.filed {
-    shelf.keeping(it.snapshot.comparison, title, new_id)
+    shelf.keeping(it.snapshot.vantage, title, new_id)
       == Filed { id: it.id, snapshot: Snapshot { ..it.snapshot, title } }
   }
 }

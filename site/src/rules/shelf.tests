@@ -1,12 +1,12 @@
 import ./animal { Animal }
 import ./gaze { Gaze }
 
-fn facing(degrees: Int, place: Animal = :pigeon) -> Comparison {
-  Comparison { place, gaze: Gaze { bearing: degrees * 1000, elevation: -9000, span: 100_000 } }
+fn facing(degrees: Int, place: Animal = :pigeon) -> Vantage {
+  Vantage { place, gaze: Gaze { bearing: degrees * 1000, elevation: -9000, span: 100_000 } }
 }
 
-fn saved_as(number: Int, title: Title, comparison: Comparison) -> (Text, Text) {
-  ("id of {title}", json.encode(Snapshot { number, title, comparison }))
+fn saved_as(number: Int, title: Title, vantage: Vantage) -> (Text, Text) {
+  ("id of {title}", json.encode(Snapshot { number, title, vantage }))
 }
 
 fn titles(shelf: Shelf) -> List<Text> { shelf.filed.map(it => Text(it.snapshot.title)) }
@@ -32,8 +32,8 @@ test "any snapshot reads back as it was saved" (
   typed: Text,
   number: Int,
 ) {
-  comparison = Comparison { place, gaze: gaze.nearest(place, aim.bearing, aim.elevation, aim.span) }
-  snapshot = Snapshot { number, title: title_from(typed) else "Too long", comparison }
+  vantage = Vantage { place, gaze: gaze.nearest(place, aim.bearing, aim.elevation, aim.span) }
+  snapshot = Snapshot { number, title: title_from(typed) else "Too long", vantage }
   expect Shelf([("a", json.encode(snapshot))]).filed == [Filed { id: "a", snapshot }]
 }
 
@@ -72,21 +72,21 @@ test "a number that was made as large as it can be by hand doesn't stop another 
 type Step = keep(view: u8) | delete(position: u8)
 
 test "keeping and deleting match a plain list" (start: u8, steps: List<Step>) {
-  var saved = Map<Text, Text>(), model = List<(Comparison, Text)>()
+  var saved = Map<Text, Text>(), model = List<(Vantage, Text)>()
   for i, step in List.filled_by(start % 25, n => Step.keep(u8(n))) + steps {
     shelf = Shelf(saved.map((id, text) => (id, text)))
-    expect shelf.filed.map(it => (it.snapshot.comparison, Text(it.snapshot.title))) == model
+    expect shelf.filed.map(it => (it.snapshot.vantage, Text(it.snapshot.title))) == model
     expect shelf.left_out == 0
     match step {
       :keep(view) => {
-        comparison = facing(view % 15, place: if view % 2 == 0 { :pigeon } else { :dog })
-        if model.find_where(it => it.0 == comparison) is some(at) {
+        vantage = facing(view % 15, place: if view % 2 == 0 { :pigeon } else { :dog })
+        if model.find_where(it => it.0 == vantage) is some(at) {
           model[at].1 = "{i}"
         } else if model.size < 24 {
-          model.push((comparison, "{i}"))
+          model.push((vantage, "{i}"))
         }
 
-        it = shelf.keeping(comparison, "{i}", "id {i}") else continue
+        it = shelf.keeping(vantage, "{i}", "id {i}") else continue
         saved[it.id] = json.encode(it.snapshot)
       }
       :delete(position) => if not model.is_empty() {

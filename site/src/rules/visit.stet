@@ -1,11 +1,11 @@
 // Whose eyes the visitor has, where she's looking, and where she can jump to.
 import ./angle { degree }
 import ./animal { Animal }
-import ./comparison { Comparison }
 import ./gaze { Gaze }
 import ./sight { Sighting, Verdict, is_in_the_box, meets_the_rule }
 import ./survey
 import ./target { Target, targets }
+import ./vantage { Vantage }
 
 // Other files can't write `animal`, and package.stet says which may make a Visit.
 pub type Visit { pub readonly animal: Animal, pub readonly gaze: Gaze }
@@ -27,6 +27,12 @@ pub table first_gaze(animal: Animal) -> Gaze {
 }
 
 pub fn Visit.new() -> Visit { Visit { animal: :pigeon, gaze: first_gaze(:pigeon) } }
+
+pub fn Visit.vantage(self) -> Vantage {
+  claim result.place == @animal and result.gaze == @gaze
+
+  Vantage { place: @animal, gaze: @gaze }
+}
 
 // Whether this animal's eyes are good enough for the target, given the right turn and zoom.
 pub fn can_make_out(animal: Animal, target: Target) -> Bool {
@@ -183,7 +189,7 @@ pub proof fn every_animal_can_be_reached(visit: Visit, goal: Animal) {
 
 // Turns to the next animal on the way to a view, and returns that animal, for her to jump into.
 // Once she's in the view's own animal, it turns to the view and returns none.
-pub fn Visit.head_for(edit self, goal: Comparison) -> Animal? {
+pub fn Visit.head_for(edit self, goal: Vantage) -> Animal? {
   claim @animal == old @animal
   claim (result is none) == (@animal == goal.place)
   claim if result is some(next) { @makes_out(:animal(next)) } else { @gaze == goal.gaze }
@@ -199,13 +205,13 @@ pub fn Visit.head_for(edit self, goal: Comparison) -> Animal? {
 }
 
 // The visit after heading for a view, and trying any jump that's called for.
-fn Visit.after_leg(self, goal: Comparison) -> Visit {
+fn Visit.after_leg(self, goal: Vantage) -> Visit {
   var visit = self
   if visit.head_for(goal) is some(next) { _ = visit.jump(next) }
   visit
 }
 
 // Wherever she is, two jumps and a turn are enough to bring her to exactly any view.
-pub proof fn every_view_can_be_reached(visit: Visit, goal: Comparison) {
-  claim Comparison(visit.after_leg(goal).after_leg(goal).after_leg(goal)) == goal
+pub proof fn every_view_can_be_reached(visit: Visit, goal: Vantage) {
+  claim visit.after_leg(goal).after_leg(goal).after_leg(goal).vantage() == goal
 }

@@ -61,14 +61,14 @@ test "the dog's brow picks the dog, though the middle of the ball is nearer than
 
 // The animals that she jumps into on the way.
 fn route(from: Animal, to: Animal) -> List<Animal> {
-  goal = Comparison { place: to, gaze: Gaze { bearing: 359_999, elevation: -70_000, span: 66_666 } }
+  goal = Vantage { place: to, gaze: Gaze { bearing: 359_999, elevation: -70_000, span: 66_666 } }
   var visit = as_animal(from), jumps = List<Animal>()
   while visit.head_for(goal) is some(next) {
     expect visit.jump(next) and jumps.size < 2
     jumps.push(next)
   }
 
-  expect Comparison(visit) == goal
+  expect visit.vantage() == goal
   jumps
 }
 
