@@ -3,7 +3,7 @@ import browser
 import icons { Icon }
 import ../rules/album { Entry }
 import ../rules/animal { Animal }
-import ../rules/comparison
+import ../rules/going_back
 import ../rules/survey
 import ./bar { icon_of }
 import ./blackout
@@ -15,7 +15,7 @@ import ./words
 pub view Spread(entry: Entry) {
   description = words.describe(entry.find)
   sighting = survey.sighting(entry.finder, :find(entry.find)) else return
-  goal = comparison.vantage_of(entry) else return
+  goal = going_back.vantage_of(entry) else return
 
   <article>
     <header>

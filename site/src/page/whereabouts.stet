@@ -1,6 +1,7 @@
 // Whose eyes the visitor has, and where she's looking. Only this file can change that, so it's kept
-// small: it turns her and it jumps, by the rules' own methods, and does nothing else.
+// small: it turns her and it jumps, by the rules' own functions, and does nothing else.
 import ../rules/animal { Animal }
+import ../rules/going_back
 import ../rules/target { Target }
 import ../rules/vantage { Vantage }
 import ../rules/visit { Visit }
@@ -22,7 +23,7 @@ pub fn look(bearing: Int, elevation: Int, span: Int) { @visit.look(bearing, elev
 
 pub fn face(target: Target) { @visit.face(target) }
 
-pub fn head_for(goal: Vantage) -> Animal? { @visit.head_for(goal) }
+pub fn head_for(goal: Vantage) -> Animal? { going_back.head_for(edit @visit, goal) }
 
 // The jump is judged at once, and takes effect while the eyes are shut.
 pub action jump(to: Animal) {

@@ -1,46 +1,15 @@
 // One view through all four pairs of eyes, and what each pair catches in it.
-import ./album { Album, Entry }
+import ./album { Album }
 import ./angle { turn_between }
 import ./animal { Animal }
 import ./gaze { Gaze }
 import ./sight { Sighting, meets_the_limits }
 import ./survey
-import ./target { Find, Target }
+import ./target { Find }
 import ./vantage { Vantage }
-import ./visit { Visit }
 
 // What's written under a picture. A thing that isn't in the album is only counted.
 pub data Tally { named: List<Find>, not_found: Int }
-
-// The view of a discovery that a hint would give its finder. It's none only for an entry that no
-// album can have.
-pub fn vantage_of(entry: Entry) -> Vantage? {
-  sighting = try survey.sighting(entry.finder, :find(entry.find))
-  Vantage { place: entry.finder, gaze: sighting.framed_for(entry.finder) }
-}
-
-// Each discovery has a view, which is its finder's, is centered on it, and is just as a hint turns
-// her.
-pub proof fn a_discovery_is_shown_as_by_a_hint(album: Album, entry: Entry, visit: Visit) {
-  require album.entries.has(entry) and visit.animal == entry.finder
-  claim vantage_of(entry) == after_facing(visit, entry.find).vantage()
-  claim vantage_of(entry) is some(shown)
-    and survey.sighting(entry.finder, :find(entry.find)) is some(it)
-    and (shown.gaze.bearing, shown.gaze.elevation) == (it.bearing, it.elevation)
-}
-
-spec fn after_facing(visit: Visit, find: Find) -> Visit {
-  var after = visit
-  after.face(:find(find))
-  after
-}
-
-// She never goes back to a discovery and finds a speck there, or has a neighbor picked in its
-// place.
-pub proof fn a_discovery_is_made_out_again(album: Album, entry: Entry, visit: Visit) {
-  require album.entries.has(entry) and vantage_of(entry) == visit.vantage()
-  claim visit.makes_out(:find(entry.find)) and visit.focus()?.target == Target.find(entry.find)
-}
 
 pub fn catches(vantage: Vantage, eyes: Animal, find: Find) -> Bool {
   claim result == counts(vantage, eyes, find)

@@ -1,5 +1,5 @@
 import ./vantage { from }
-import ./visit { first_gaze }
+import ./visit { Visit, first_gaze }
 
 // What the pigeon's, the bee's, the dog's and the snail's eyes catch.
 fn caught(it: Vantage) -> List<List<Find>> {

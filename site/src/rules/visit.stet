@@ -186,32 +186,3 @@ pub fn stepping_stone(from: Animal, to: Animal) -> Animal {
 pub proof fn every_animal_can_be_reached(visit: Visit, goal: Animal) {
   claim visit.after_jump(stepping_stone(visit.animal, goal)).after_jump(goal).animal == goal
 }
-
-// Turns to the next animal on the way to a view, and returns that animal, for her to jump into.
-// Once she's in the view's own animal, it turns to the view and returns none.
-pub fn Visit.head_for(edit self, goal: Vantage) -> Animal? {
-  claim @animal == old @animal
-  claim (result is none) == (@animal == goal.place)
-  claim if result is some(next) { @makes_out(:animal(next)) } else { @gaze == goal.gaze }
-
-  if @animal == goal.place {
-    @gaze = goal.gaze
-    return none
-  }
-
-  next = stepping_stone(@animal, goal.place)
-  @face(:animal(next))
-  next
-}
-
-// The visit after heading for a view, and trying any jump that's called for.
-fn Visit.after_leg(self, goal: Vantage) -> Visit {
-  var visit = self
-  if visit.head_for(goal) is some(next) { _ = visit.jump(next) }
-  visit
-}
-
-// Wherever she is, two jumps and a turn are enough to bring her to exactly any view.
-pub proof fn every_view_can_be_reached(visit: Visit, goal: Vantage) {
-  claim visit.after_leg(goal).after_leg(goal).after_leg(goal).vantage() == goal
-}

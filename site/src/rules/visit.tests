@@ -58,23 +58,3 @@ test "the dog's brow picks the dog, though the middle of the ball is nearer than
   expect visit.makes_out(:animal(:dog))
   expect visit.focus()?.target == Target.animal(:dog)
 }
-
-// The animals that she jumps into on the way.
-fn route(from: Animal, to: Animal) -> List<Animal> {
-  goal = Vantage { place: to, gaze: Gaze { bearing: 359_999, elevation: -70_000, span: 66_666 } }
-  var visit = as_animal(from), jumps = List<Animal>()
-  while visit.head_for(goal) is some(next) {
-    expect visit.jump(next) and jumps.size < 2
-    jumps.push(next)
-  }
-
-  expect visit.vantage() == goal
-  jumps
-}
-
-test "the way to a view goes by a third animal only if the view's own can't be made out" {
-  expect Animal.all.map(to => route(:pigeon, to)) == [[], [:dog, :bee], [:dog], [:snail]]
-  expect Animal.all.map(to => route(:bee, to)) == [[:dog, :pigeon], [], [:dog], [:snail]]
-  expect Animal.all.map(to => route(:dog, to)) == [[:pigeon], [:bee], [], [:pigeon, :snail]]
-  expect Animal.all.map(to => route(:snail, to)) == [[:dog, :pigeon], [:dog, :bee], [:dog], []]
-}
