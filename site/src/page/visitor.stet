@@ -1,6 +1,7 @@
 // The things that the visitor can do.
 import ../rules/angle { from_degrees }
 import ../rules/animal { Animal }
+import ../rules/invitation { Invitation }
 import ../rules/target { Target }
 import ../rules/vantage { Vantage }
 import ../rules/visit { can_make_out }
@@ -13,7 +14,7 @@ import ./words
 const stopover = 700ms
 
 pub live visit = whereabouts.visit
-pub live focus = @visit.focus()
+pub live invitation = Invitation(@visit, collection.album)
 pub live is_on_her_way = whereabouts.jump.running or go_to.running
 
 // Why the last thing that she asked for was refused. It's shown until she moves.
@@ -95,23 +96,20 @@ pub fn look_for(animal: Animal) {
 
 // Does whatever the thing in the middle of the view invites.
 pub fn act() {
-  it = @focus else return
   if @is_on_her_way { return }
-  match (it.verdict, it.target) {
-    (:needs_zoom, target) => face(target)
-    (:clear, :animal(animal)) => whereabouts.jump(animal)
-    (:clear, :find(find)) if collection.album.has(find) => collection.open(:one(find))
-    (:clear, :find(find)) => collection.discover(find)
-    else => {}
+  match @invitation {
+    :look_closer(target) => face(target)
+    :jump(animal) => whereabouts.jump(animal)
+    :discover(find) => collection.discover(find)
+    :see_in_album(find) => collection.open(:one(find))
+    :nothing_there | :too_small | :too_faint => {}
   }
 }
 
 // A click on the picture jumps or discovers at once. For anything else it only turns, and this
 // returns false.
 pub fn act_on_click() -> Bool {
-  it = @focus else return false
-  is_known = it.target is :find(find) and collection.album.has(find)
-  if it.verdict != :clear or is_known { return false }
-  act()
-  true
+  is_at_once = @invitation is :jump(_) | :discover(_)
+  if is_at_once { act() }
+  is_at_once
 }

@@ -3,6 +3,7 @@ import ../rules/album { Album }
 import ../rules/angle { degree, in_degrees }
 import ../rules/animal { Animal }
 import ../rules/gaze { Gaze }
+import ../rules/invitation { Invitation }
 import ../rules/shelf { longest_title, most_snapshots }
 import ../rules/sight { Verdict }
 import ../rules/survey
@@ -40,13 +41,27 @@ pub fn notice(of: Outcome) -> Text {
   }
 }
 
-// This doesn't name the thing, since the visitor hasn't made it out.
-pub fn obstacle(verdict: Verdict, eyes: Animal) -> Text {
-  match verdict {
+// A thing isn't named until she makes it out, and a discovery not until it's in the album.
+pub fn caption(invitation: Invitation, eyes: Animal) -> Text {
+  match invitation {
+    :nothing_there => "Drag to look around. Click what catches your eye."
     :too_small => "Something is here, but it's too small for a {eyes.name}'s eyes."
     :too_faint => "Something is here, but to a {eyes.name} it is too faint to make out."
-    :needs_zoom => "There's a speck here. What could it be?"
-    :clear => ""
+    :look_closer(_) => "There's a speck here. What could it be?"
+    :jump(animal) => "You can make out the {animal.name}."
+    :discover(_) => "You've spotted something."
+    :see_in_album(find) => "{describe(find).title}."
+  }
+}
+
+// The label of the caption's button, if it has one.
+pub fn offer(invitation: Invitation) -> Text? {
+  match invitation {
+    :look_closer(_) => "Look closer"
+    :jump(_) => "Borrow its eyes"
+    :discover(_) => "Add to album"
+    :see_in_album(_) => "See it in the album"
+    :nothing_there | :too_small | :too_faint => none
   }
 }
 
@@ -142,4 +157,4 @@ pub table outcome(verdict: Verdict) -> Str {
   :needs_zoom or :clear => "Makes it out"
 }
 
-expect Animal.all.all(eyes => obstacle(:too_faint, eyes).ends_with("is too faint to make out."))
+expect Animal.all.all(eyes => caption(:too_faint, eyes).ends_with("is too faint to make out."))
