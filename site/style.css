@@ -22,9 +22,9 @@ body {
 .app {
   display: grid;
   grid-template:
-    "bar    bar" auto
-    "stage  notes" minmax(0, 1fr)
-    "ribbon notes" auto
+    "bar   bar" auto
+    "stage notes" minmax(0, 1fr)
+    "strip notes" auto
     / minmax(0, 1fr) 300px;
   gap: 10px 14px;
   height: 100dvh;
@@ -34,7 +34,7 @@ body {
 
 @media (max-width: 860px) {
   .app {
-    grid-template: "bar" auto "stage" max(64svh, 280px) "ribbon" auto "notes" auto / minmax(0, 1fr);
+    grid-template: "bar" auto "stage" max(64svh, 280px) "strip" auto "notes" auto / minmax(0, 1fr);
     gap: 8px;
     height: auto;
     min-height: 100dvh;

@@ -57,7 +57,7 @@ with open_orchard(1280, 800) as tab:
         usual = swatch_colors(tab)
         for scheme in None, "light", "dark":
             force_colors(tab, scheme)
-            expect_blind_past(tab, "#ribbon", 0.2, field, span=360)
+            expect_blind_past(tab, "#strip", 0.2, field, span=360)
             assert swatch_colors(tab) == usual, f"the {animal}'s swatches aren't {usual}"
 
     # These are a comparison's pictures, and then its snapshot's.

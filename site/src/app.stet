@@ -9,9 +9,9 @@ import ./page/collection
 import ./page/compare_dialog { CompareDialog }
 import ./page/keys
 import ./page/notes { Notes }
-import ./page/ribbon { Ribbon }
 import ./page/snapshots
 import ./page/stage { Stage }
+import ./page/strip { Strip }
 import ./page/whereabouts
 import ./rules/album { Album }
 import ./rules/visit { Visit }
@@ -36,7 +36,7 @@ view Page() {
   <GuardedPage class="app dark" on.mount={blackout.watch_canvases()} on.keydown={keys.press(event)}>
     <Bar/>
     <Stage/>
-    <Ribbon/>
+    <Strip/>
     <Notes/>
     <AlbumDialog/>
     <CompareDialog/>

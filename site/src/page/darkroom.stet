@@ -11,7 +11,7 @@ const most_workers = 4
 const most_prints = 1200
 
 // The earlier ones are served first.
-pub type Customer = on_screen | stage | ribbon | off_screen | spares
+pub type Customer = on_screen | stage | strip | off_screen | spares
 
 var prints = Map<Shot, OffscreenCanvas>()
 var orders = List.filled(Customer.all.size, List<Shot>())

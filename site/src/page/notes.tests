@@ -3,7 +3,7 @@ import ../steps { Discovery, jump_into, open_orchard, store_album, text_of }
 
 with test_tabs
 
-test "the notes and the ribbon describe the eyes that are borrowed" {
+test "the notes and the strip describe the eyes that are borrowed" {
   set_time_limit(120s)
   tab = open_orchard()
   expect text_of(tab, "aside section dd") == "320°|0.04°"
@@ -11,12 +11,12 @@ test "the notes and the ribbon describe the eyes that are borrowed" {
   expect text_of(tab, "aside h2") == "You are the dog"
   expect text_of(tab, "aside section dd") == "240°|0.20°"
 
-  // The dog is blind to 120°, which is a sixth of the ribbon on each side.
+  // The dog is blind to 120°, which is a sixth of the strip on each side.
   wait(3s)
-  ribbon = tab.bounding_box(css("#ribbon"))
-  expect tab.bounding_box(css(".blind.left")).width.is_near(ribbon.width / 6.0, 1)
-  expect tab.bounding_box(css(".window")).width.is_near(ribbon.width * 115.0 / 360.0, 1)
-  tab.point_at(css("#ribbon"), ribbon.width * 0.75, 10)
+  strip = tab.bounding_box(css("#strip"))
+  expect tab.bounding_box(css(".blind.left")).width.is_near(strip.width / 6.0, 1)
+  expect tab.bounding_box(css(".window")).width.is_near(strip.width * 115.0 / 360.0, 1)
+  tab.point_at(css("#strip"), strip.width * 0.75, 10)
   tab.pointer_down()
   tab.pointer_up()
   expect text_of(tab, "#direction") == "S 170°, 4° down"

@@ -83,7 +83,7 @@ test "nothing but a jump takes the visitor out of the bee, which can't make out 
       tab.press("escape")
       for animal in ["snail", "dog", "pigeon"] { tab.click("Look for the {animal}") }
 
-      tab.click(css("#ribbon"))
+      tab.click(css("#strip"))
       wait(1s)
     },
   )

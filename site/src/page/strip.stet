@@ -26,7 +26,7 @@ live view_percent = viewfinder.shown.width * viewfinder.shown.degrees_per_pixel(
 task order_tiles {
   restart on @animal, @size
 
-  darkroom.want(:ribbon, panorama.shots_for(@animal, @around, @around.level()))
+  darkroom.want(:strip, panorama.shots_for(@animal, @around, @around.level()))
 }
 
 fn keep_painted(canvas: HTMLCanvasElement) {
@@ -34,10 +34,10 @@ fn keep_painted(canvas: HTMLCanvasElement) {
   await panorama.keep_painted(canvas, () => (@animal, @around))
 }
 
-pub view Ribbon() {
-  <div class="ribbon" aria-hidden="true">
+pub view Strip() {
+  <div class="strip" aria-hidden="true">
     <canvas
-      id="ribbon"
+      id="strip"
       role="presentation"
       on.mount={await keep_painted(element)}
       on.click={visitor.look_through(Camera {

@@ -1,5 +1,5 @@
-.ribbon {
-  grid-area: ribbon;
+.strip {
+  grid-area: strip;
   position: relative;
   height: 72px;
   overflow: hidden;
@@ -51,6 +51,6 @@ canvas {
 }
 
 @media (max-width: 860px), (max-height: 560px) {
-  .ribbon { height: 40px; }
+  .strip { height: 40px; }
   .blind { font-size: 0; }
 }
