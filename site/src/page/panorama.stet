@@ -1,6 +1,5 @@
 // Paints an animal's surroundings on a canvas, from whichever tiles are ready.
 import browser
-import ../rules/angle { in_degrees }
 import ../rules/animal { Animal }
 import ./blackout
 import ./camera { Camera, Tile }
@@ -37,19 +36,13 @@ pub fn extent_of(canvas: HTMLCanvasElement) -> Extent {
   }
 }
 
-// Paints again whenever the subject changes, a new tile comes or the canvas has been wiped.
-pub fn keep_painted(canvas: HTMLCanvasElement, subject: fn() -> (Animal, Camera)) {
-  loop {
-    _ = await Window.next_frame()
-    (animal, camera) = subject()
-    paint(canvas, animal, camera)
-    counts = (darkroom.prints_made, blackout.recoveries)
-    await until subject() != (animal, camera)
-      or (darkroom.prints_made, blackout.recoveries) != counts
-  }
+// Waits until the subject changes, a new tile comes or the canvas has been wiped.
+pub fn until_stale(subject: fn() -> (Animal, Camera)) {
+  painted = (subject(), darkroom.prints_made, blackout.recoveries)
+  await until (subject(), darkroom.prints_made, blackout.recoveries) != painted
 }
 
-fn paint(canvas: HTMLCanvasElement, animal: Animal, camera: Camera) {
+pub fn paint(canvas: HTMLCanvasElement, animal: Animal, camera: Camera) {
   density = camera.density
   (width, height) = (whole(camera.width * density), whole(camera.height * density))
   if canvas.width != width { canvas.width = width }
@@ -67,13 +60,6 @@ fn paint(canvas: HTMLCanvasElement, animal: Animal, camera: Camera) {
       (right, bottom) = (whole(placed.right * density), whole(placed.bottom * density))
       pen.draw_image(print, left, top, right - left, bottom - top)
     }
-  }
-
-  // The strip goes all the way around, and is left clear where the animal is blind.
-  blind = whole(camera.x_of(camera.bearing - in_degrees(animal.field) / 2.0) * density)
-  if blind > 0 {
-    pen.clear_rect(0, 0, blind, height)
-    pen.clear_rect(width - blind, 0, blind, height)
   }
 }
 

@@ -20,7 +20,9 @@ live around = Camera {
   density: @size.density,
 }
 
-live blind_percent = (360.0 - in_degrees(@animal.field)) / 360.0 * 100.0
+// The share of the strip's width that's blind at each end.
+live blind_share = (360.0 - in_degrees(@animal.field)) / 360.0 / 2.0
+
 live view_percent = viewfinder.shown.width * viewfinder.shown.degrees_per_pixel() / 360.0 * 100.0
 
 task order_tiles {
@@ -31,7 +33,20 @@ task order_tiles {
 
 fn keep_painted(canvas: HTMLCanvasElement) {
   ResizeObserver(_ => @size = panorama.extent_of(canvas)).observe(canvas)
-  await panorama.keep_painted(canvas, () => (@animal, @around))
+  loop {
+    _ = await Window.next_frame()
+    panorama.paint(canvas, @animal, @around)
+    clear_blind_ends(canvas)
+    await panorama.until_stale(() => (@animal, @around))
+  }
+}
+
+// The hatched covers aren't enough, since they take a moment to slide shut after a jump.
+fn clear_blind_ends(canvas: HTMLCanvasElement) {
+  pen = canvas.get_context("2d") else return
+  blind = (@size.width * @size.density * @blind_share).round()
+  pen.clear_rect(0, 0, blind, canvas.height)
+  pen.clear_rect(F64(canvas.width) - blind, 0, blind, canvas.height)
 }
 
 pub view Strip() {
@@ -45,8 +60,8 @@ pub view Strip() {
         bearing: @around.bearing_at(event.x),
       })}
     ></canvas>
-    <div class="blind left" style.width="{@blind_percent / 2.0}%"><span>"blind"</span></div>
-    <div class="blind right" style.width="{@blind_percent / 2.0}%"><span>"blind"</span></div>
+    <div class="blind left" style.width="{@blind_share * 100.0}%"><span>"blind"</span></div>
+    <div class="blind right" style.width="{@blind_share * 100.0}%"><span>"blind"</span></div>
     <div class="window" style.width="{@view_percent}%"></div>
   </div>
 }

@@ -69,7 +69,11 @@ task glide {
 
 pub fn keep_painted(canvas: HTMLCanvasElement) {
   ResizeObserver(_ => @size = panorama.extent_of(canvas)).observe(canvas)
-  await panorama.keep_painted(canvas, () => (@animal, @shown))
+  loop {
+    _ = await Window.next_frame()
+    panorama.paint(canvas, @animal, @shown)
+    await panorama.until_stale(() => (@animal, @shown))
+  }
 }
 
 // What was under the gesture stays under it. This goes by the goal, since what's shown may be
