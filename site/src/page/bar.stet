@@ -3,15 +3,9 @@ import icons { Icon }
 import ../rules/animal { Animal }
 import ../rules/target { Find }
 import ../rules/visit { can_make_out }
+import ./animal_label { icon_of }
 import ./collection
 import ./visitor
-
-pub table icon_of(animal: Animal) -> icons.Drawing {
-  :pigeon => icons.bird
-  :bee    => icons.hexagon
-  :dog    => icons.dog
-  :snail  => icons.snail
-}
 
 pub view Bar() {
   <header>

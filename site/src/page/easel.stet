@@ -1,7 +1,12 @@
 // Paints the pictures that never move, from the darkroom's prints. Those on the screen come first.
 import browser
+import ./blackout
 import ./darkroom
+import ./plate { Patch }
 import ./shot { Shot }
+
+// This is --edge in style.css.
+const unpainted = "#2d3a30"
 
 // A print, and where its corner goes on a canvas.
 pub data Piece { shot: Shot, left: Int = 0, top: Int = 0 }
@@ -25,9 +30,25 @@ task order_prints {
   )
 }
 
-// A canvas is painted once, so its key has to have both the picture and `blackout.recoveries`.
-pub fn paint(canvas: HTMLCanvasElement, take pieces: List<Piece>) {
+// A canvas with these pieces on it. Until they come, the `undercoat` hides that part of its
+// background.
+pub view Easel(pieces: List<Piece>, undercoat: Patch? = none, ...canvas) {
+  // A canvas is painted once, so another picture needs another canvas, as does a blackout.
+  <canvas
+    key={(copy pieces, blackout.recoveries)}
+    role="img"
+    on.mount={await paint(element, pieces, undercoat)}
+    ...
+  ></canvas>
+}
+
+fn paint(canvas: HTMLCanvasElement, take pieces: List<Piece>, undercoat: Patch?) {
   pen = canvas.get_context("2d") else return
+  if undercoat is some(it) {
+    pen.fill_style = unpainted
+    pen.fill_rect(it.left, it.top, it.right - it.left, it.bottom - it.top)
+  }
+
   id = @jobs_begun
   @jobs_begun += 1
   @jobs[id] = Job { shots: pieces.map(piece => piece.shot) }

@@ -23,14 +23,6 @@ figcaption, ul {
 
 figcaption { margin: 6px 2px 0; font-size: 0.85rem; }
 
-b {
-  display: flex;
-  align-items: center;
-  gap: 5px;
-  color: var(--foreground);
-  font-weight: 500;
-}
-
 ul { margin: 0; padding: 0; list-style: none; }
 li { margin: 0; color: var(--muted-foreground); }
 li.is-found { color: var(--gold); }

@@ -1,35 +1,31 @@
 // A comparison's four pictures, each with a list of what those eyes catch.
-import browser
-import icons { Icon }
 import ../rules/animal { Animal }
 import ../rules/comparison { Tally }
 import ../rules/vantage { Vantage }
-import ./bar { icon_of }
-import ./blackout
+import ./animal_label { AnimalLabel }
 import ./collection
-import ./easel { Piece }
-import ./plate { plate_height, plate_width, whole_plate }
+import ./easel { Easel, Piece }
+import ./plate { Patch, plate_height, plate_width, whole_plate }
 import ./words
-
-const unpainted = "#2d3a30"
 
 pub view Foursome(vantage: Vantage) {
   <div class="foursome">
     for eyes in Animal.all {
+      seen = plate.seen_by(eyes, vantage.gaze.span)
       <figure>
-        <canvas
-          key={(vantage, blackout.recoveries)}
+        // The hatching is the canvas's background, which shows wherever nothing is painted.
+        <Easel
           class="plate-{eyes.name}"
           width={plate_width}
           height={plate_height}
-          role="img"
           aria-label="The view from the {vantage.place.name}'s place, through the {eyes.name}'s eyes"
-          on.mount={await paint(element, vantage, eyes)}
-        ></canvas>
+          pieces={pieces_of(seen, vantage, eyes)}
+          undercoat={seen}
+        />
         <figcaption>
-          <b><Icon name={icon_of(eyes)}/>{eyes.title}</b>
+          <AnimalLabel animal={eyes}/>
           <Catches tally={comparison.tally(vantage, eyes, collection.album)}/>
-          if plate.seen_by(eyes, vantage.gaze.span) != whole_plate {
+          if seen != whole_plate {
             <small>"Blind where it's hatched"</small>
           }
         </figcaption>
@@ -49,14 +45,6 @@ view Catches(tally: Tally) {
   </ul>
 }
 
-// The hatching is the canvas's background, which shows wherever nothing is painted.
-fn paint(canvas: HTMLCanvasElement, vantage: Vantage, eyes: Animal) {
-  seen = plate.seen_by(eyes, vantage.gaze.span)
-  pen = canvas.get_context("2d") else return
-  pen.fill_style = unpainted
-  pen.fill_rect(seen.left, seen.top, seen.right - seen.left, seen.bottom - seen.top)
-
-  pieces =
-    seen.cut_up().map(it => Piece { shot: :patch(vantage, eyes, it), left: it.left, top: it.top })
-  await easel.paint(canvas, pieces)
+fn pieces_of(seen: Patch, vantage: Vantage, eyes: Animal) -> List<Piece> {
+  seen.cut_up().map(it => Piece { shot: :patch(vantage, eyes, it), left: it.left, top: it.top })
 }

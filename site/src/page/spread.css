@@ -38,14 +38,6 @@ figcaption {
   font-size: 0.85rem;
 }
 
-b {
-  display: flex;
-  align-items: center;
-  gap: 5px;
-  color: var(--foreground);
-  font-weight: 500;
-}
-
 @media (max-width: 640px) {
   .portraits { grid-template-columns: 1fr 1fr; gap: 10px; }
   figcaption { font-size: 0.78rem; }

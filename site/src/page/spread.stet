@@ -1,13 +1,10 @@
 // One discovery, side by side through all four pairs of eyes.
-import browser
-import icons { Icon }
 import ../rules/album { Entry }
 import ../rules/animal { Animal }
 import ../rules/going_back
 import ../rules/survey
-import ./bar { icon_of }
-import ./blackout
-import ./easel { Piece }
+import ./animal_label { AnimalLabel }
+import ./easel { Easel, Piece }
 import ./go_there { GoThere }
 import ./shot { portrait_pixels }
 import ./words
@@ -29,18 +26,15 @@ pub view Spread(entry: Entry) {
       for eyes in Animal.all {
         verdict = sighting.verdict_at_best(eyes)
         <figure class.is-clear={verdict == :clear}>
-          // A canvas is painted once, so another entry needs another canvas, as does a blackout.
-          <canvas
-            key={(entry, blackout.recoveries)}
+          <Easel
             class="portrait-{eyes.name}"
             width={portrait_pixels}
             height={portrait_pixels}
-            role="img"
             aria-label="{description.title}, through the {eyes.name}'s eyes"
-            on.mount={await easel.paint(element, [Piece { shot: :portrait(entry, eyes) }])}
-          ></canvas>
+            pieces={[Piece { shot: :portrait(entry, eyes) }]}
+          />
           <figcaption>
-            <b><Icon name={icon_of(eyes)}/>{eyes.title}</b>
+            <AnimalLabel animal={eyes}/>
             <span class="outcome">{words.outcome(verdict)}</span>
           </figcaption>
         </figure>
