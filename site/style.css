@@ -5,11 +5,12 @@
 :root {
   --font-heading: "Iowan Old Style", "Palatino Linotype", Palatino, Charter, Georgia, serif;
   --radius: 10px;
-  --night: #0d130f;
+  --night: #0d130f;  /* panorama.stet repeats this, to paint with. */
   --panel: #18211b;
-  --edge: #2d3a30;
+  --edge: #2d3a30;  /* easel.stet repeats this, to paint with. */
   --glass: rgb(13 19 15 / 0.84);
   --gold: #f0c24b;
+  --bold-hatching: repeating-linear-gradient(135deg, var(--edge) 0 4px, var(--night) 4px 10px);
 }
 
 h1, h2, h3 { font-family: var(--font-heading); }

@@ -5,7 +5,7 @@ import ./darkroom
 import ./plate { Patch }
 import ./shot { Shot }
 
-// This is --edge in style.css.
+// This is --edge in style.css. A canvas's pen can't use a CSS variable.
 const unpainted = "#2d3a30"
 
 // A print, and where its corner goes on a canvas.

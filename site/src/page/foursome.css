@@ -10,7 +10,7 @@ canvas {
   display: block;
   width: 100%;
   border-radius: 10px;
-  background: repeating-linear-gradient(135deg, var(--edge) 0 4px, var(--night) 4px 10px);
+  background: var(--bold-hatching);
   forced-color-adjust: none;
 }
 

@@ -6,6 +6,7 @@ import ./camera { Camera, Tile }
 import ./darkroom
 import ./shot { Shot }
 
+// This is --night in style.css. A canvas's pen can't use a CSS variable.
 const night = "#0d130f"
 
 pub fn shots_for(animal: Animal, camera: Camera, level: Int) -> List<Shot> {

@@ -33,7 +33,7 @@ canvas {
 /* The hatching stays, and is as bold as a comparison's, but the word takes her own colors. */
 @media (forced-colors: active) {
   .blind {
-    background: repeating-linear-gradient(135deg, var(--edge) 0 4px, var(--night) 4px 10px);
+    background: var(--bold-hatching);
     forced-color-adjust: none;
   }
 
