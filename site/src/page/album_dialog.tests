@@ -30,7 +30,7 @@ test "the pigeon finds the windfalls, and the album shows that the dog would los
   wait(2s)
   expect text_of(tab, "dialog h3") == "Windfall apples"
   expect text_of(tab, "figcaption b") == "Pigeon|Bee|Dog|Snail"
-  expect text_of(tab, ".outcome") == "Makes it out|Too small|Too faint|Too small"
+  expect text_of(tab, ".verdict") == "Makes it out|Too small|Too faint|Too small"
 
   (to_pigeon, to_dog) =
     (portrait_color(tab, "pigeon", 0.5, 0.5), portrait_color(tab, "dog", 0.5, 0.5))
@@ -57,7 +57,7 @@ test "only the bee's picture of the primrose has a bullseye" {
   click_at(tab, 19, -17)
   wait(2s)
   expect text_of(tab, "dialog h3") == "The primrose's bullseye"
-  expect text_of(tab, ".outcome") == "Too faint|Makes it out|Too faint|Too faint"
+  expect text_of(tab, ".verdict") == "Too faint|Makes it out|Too faint|Too faint"
 
   // One point is inside the mark, and the other is on the tip of the same petal.
   marked = ["pigeon", "bee", "dog", "snail"].filter(animal => {

@@ -3,7 +3,7 @@ import ../rules/shelf { Filed, most_snapshots }
 import ./clicks { GuardedDialog }
 import ./foursome { Foursome }
 import ./go_there { GoThere }
-import ./snapshots { Outcome }
+import ./snapshots { Deletion, Outcome }
 import ./title_form { TitleForm }
 import ./words
 
@@ -30,7 +30,7 @@ pub view SnapshotPages() {
 
 view SnapshotPage(filed: Filed) {
   var is_retitling = false
-  var is_stuck = false
+  var deletion: Deletion? = none
 
   <article class="snapshot">
     <header>
@@ -50,13 +50,13 @@ view SnapshotPage(filed: Filed) {
         <button
           class="ghost"
           aria-label="Delete {filed.snapshot.title}"
-          on.click={@is_stuck = not await snapshots.ask_to_delete(filed)}
+          on.click={@deletion = await snapshots.ask_to_delete(filed)}
         >
           "Delete"
         </button>
       </div>
     </header>
-    if @is_stuck {
+    if @deletion is some(:not_deleted) {
       <p class="alert danger" role="alert">"The browser couldn't delete it."</p>
     }
     <Foursome vantage={filed.snapshot.vantage}/>

@@ -190,7 +190,7 @@ test "there's room for 24, retitling takes none, and deleting asks first and mak
 
   tab.click("Delete View 24")
   tab.click("Cancel")
-  expect titles(tab) == newer + [typed]
+  expect titles(tab) == newer + [typed] and tab.count(css(".snapshot .alert")) == 0
   tab.click("Delete View 24")
   tab.click("Delete it")
   expect titles(tab) == newer[1..] + [typed]

@@ -11,8 +11,11 @@ import ../rules/vantage { Vantage }
 const prefix = "snapshot/"
 
 pub type Outcome = kept | retitled | too_long | full | not_saved
+pub type Deletion = deleted | canceled | not_deleted
 
 pub var shelf = load()
+
+// Nothing reads this. Declaring it is what keeps the shelf up with other tabs' changes.
 live other_tabs = storage.watch(prefix, on.outside_change: catch_up())
 
 fn load() -> Shelf {
@@ -42,15 +45,15 @@ pub fn retitle(id: Str, typed: Str) -> Outcome? {
   if save(filed.retitled(title)) { Outcome.retitled } else { Outcome.not_saved }
 }
 
-// Returns false if she said yes, and the browser refused.
-pub fn ask_to_delete(take filed: Filed) -> Bool {
+pub fn ask_to_delete(take filed: Filed) -> Deletion {
   is_sure = await dialog.confirm(
     "Delete this snapshot?",
     detail: filed.snapshot.title,
     accept: "Delete it",
     is_destructive: true,
   )
-  not is_sure or write(filed.id, none)
+  if not is_sure { return :canceled }
+  if write(filed.id, none) { :deleted } else { :not_deleted }
 }
 
 fn save(filed: Filed) -> Bool { write(filed.id, json.encode(filed.snapshot)) }

@@ -8,7 +8,7 @@ header {
 }
 
 h3 { margin: 0; font-size: 1.6rem; font-weight: 500; }
-small, .outcome { color: var(--muted-foreground); }
+small, .verdict { color: var(--muted-foreground); }
 p { margin: 0; line-height: 1.5; }
 
 .portraits {
@@ -27,7 +27,7 @@ canvas {
 }
 
 .is-clear canvas { box-shadow: 0 0 0 2px var(--gold); }
-.is-clear .outcome { color: var(--gold); }
+.is-clear .verdict { color: var(--gold); }
 
 figcaption {
   display: flex;

@@ -35,7 +35,7 @@ pub view Spread(entry: Entry) {
           />
           <figcaption>
             <AnimalLabel animal={eyes}/>
-            <span class="outcome">{words.outcome(verdict)}</span>
+            <span class="verdict">{words.verdict(verdict)}</span>
           </figcaption>
         </figure>
       }

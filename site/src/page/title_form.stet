@@ -27,7 +27,7 @@ pub view TitleForm(present: Str, edit outcome: Outcome?, on.save: Text, children
     />
     children()
     <p role="status" class.is-refusal={not @is_saved}>
-      if @outcome is some(it) { {words.notice(it)} }
+      if @outcome is some(it) { {words.outcome(it)} }
     </p>
   </form>
 }

@@ -6,7 +6,7 @@ import ../rules/target { Target }
 import ../rules/vantage { Vantage }
 import ../rules/visit { Visit }
 
-// This is how long the eyelids take to close, in stage.css.
+// A jump lands after this long. The eyelids are shut by then, since they take 400 ms in stage.css.
 const blink_time = 450ms
 
 pub var visit = arrival()

@@ -1,4 +1,4 @@
-// What the page says about each animal and each discovery.
+// The page's wording for what the rules work out, and what it tells of each animal and discovery.
 import ../rules/album { Album }
 import ../rules/angle { degree, in_degrees }
 import ../rules/animal { Animal }
@@ -26,12 +26,12 @@ pub fn direction(gaze: Gaze) -> Text {
   "{point} {bearing}°, {tilt}° {if gaze.elevation < 0 { "down" } else { "up" }}"
 }
 
-pub fn vantage(vantage: Vantage) -> Text {
-  span = in_degrees(vantage.gaze.span).to_fixed(0)
-  "From the {vantage.place.name}'s place: {direction(vantage.gaze)}, {span}° wide"
+pub fn vantage(of: Vantage) -> Text {
+  span = in_degrees(of.gaze.span).to_fixed(0)
+  "From the {of.place.name}'s place: {direction(of.gaze)}, {span}° wide"
 }
 
-pub fn notice(of: Outcome) -> Text {
+pub fn outcome(of: Outcome) -> Text {
   match of {
     :kept => "Kept. It's in the album."
     :retitled => "This view was already kept, and now has this title."
@@ -151,7 +151,7 @@ pub fn describe(find: Find) -> Description {
   }
 }
 
-pub table outcome(verdict: Verdict) -> Str {
+pub table verdict(of: Verdict) -> Str {
   :too_small            => "Too small"
   :too_faint            => "Too faint"
   :needs_zoom or :clear => "Makes it out"

@@ -26,10 +26,6 @@ pub fn Album.new() -> Album { Album {} }
 
 pub fn Album.has(self, find: Find) -> Bool { @entries.any(entry => entry.find == find) }
 
-pub fn Album.entry_for(self, find: Find) -> Entry? {
-  @entries.first_where(entry => entry.find == find)
-}
-
 pub fn Album.is_full(self) -> Bool { Find.all.all(find => @has(find)) }
 
 // Returns whether it's a new discovery.
