@@ -13,6 +13,32 @@ test "the page opens as the pigeon, with blue sky, a red barn and green grass" {
   expect grass.g > grass.r > grass.b
 }
 
+test "README.md's example makes a discovery, a jump and a snapshot, just as it says" {
+  set_time_limit(120s)
+  tab = open_orchard()
+  tab.press("h")
+  expect text_of(tab, "#caption") == "You've spotted something."
+  tab.press("enter")
+  wait(1s)
+  expect text_of(tab, "dialog h3") == "Windfall apples"
+  expect text_of(tab, "figure:has(.portrait-dog) .verdict") == "Too faint"
+  tab.press("escape")
+
+  tab.click(css("nav button", text: "Dog"))
+  expect text_of(tab, "#caption") == "You can make out the dog."
+  tab.click("Borrow its eyes")
+  wait(1s)
+  expect text_of(tab, "aside h2") == "You are the dog"
+
+  tab.press("c")
+  tab.type("Title", "Low down")
+  tab.click("Keep")
+  expect tab.is_visible("Kept. It's in the album.")
+  for key in ["escape", "a"] { tab.press(key) }
+
+  expect text_of(tab, "dialog h3") == "Windfall apples|Low down"
+}
+
 test "at the widest zoom there's sky past straight up, and ground past straight down" {
   set_time_limit(120s)
   tab = open_orchard()
